@@ -1,0 +1,3 @@
+// Finds where a repeatedly applied function starts to loop.
+
+pub module
