@@ -15,6 +15,13 @@ fn find_by_remembering<T: Key + Copy + Owned>(start: T, step: fn(T) -> T) -> Cyc
   }
 }
 
+// The plain way to jump.
+fn walk<T: Copy + Owned>(start: T, steps: Int, step: fn(T) -> T) -> T {
+  var state = copy start
+  for _ in 0..steps { state = step(state) }
+  state
+}
+
 // Any function from 32 states to themselves.
 type State = Int where 0 <= it < 32
 type Successors = [State; 32]
@@ -52,4 +59,40 @@ fn Dial.turned(self) -> Dial { Dial { angle: (@angle + 90) % 360, age: @age + 1 
 test "the caller's test decides which states are the same" {
   found = find(Dial { angle: 720, age: 0 }, dial => dial.turned(), (a, b) => a.angle == b.angle)
   expect found == Cycle { lead_in: 1, period: 4 }
+}
+
+test "every short jump lands where stepping does" {
+  for lead_in in 0..=17 {
+    for period in 1..=17 {
+      shape = Cycle { lead_in, period }
+      var state = 0
+      for steps in 0..100 {
+        expect jump(0, steps, n => next_in(shape, n), equal) == state
+        state = next_in(shape, state)
+      }
+    }
+  }
+}
+
+test "a jump lands where stepping does" (start: State, next: Successors, steps: u8) {
+  expect jump(start, steps, n => next[n], equal) == walk(start, steps, n => next[n])
+}
+
+test "a jump can go as far as an Int counts" {
+  shape = Cycle { lead_in: each(0, 1, 1000), period: each(1, 7, 1024) }
+  steps = Int.max_value() - each(0, 1)
+  landing = jump(0, steps, n => next_in(shape, n), equal)
+  expect landing == shape.lead_in + (steps - shape.lead_in) % shape.period
+}
+
+test "a jump doesn't need a loop" { expect jump(0, 1000, n => n + 1, equal) == 1000 }
+
+test "a jump takes no step beyond its last, which here would overflow" {
+  expect jump(1, 62, n => n * 2, equal) == 1 << 62
+}
+
+test "a jump is right in what the caller's test looks at" {
+  start = Dial { angle: 720, age: 0 }
+  dial = jump(start, 1_000_000_000_003, dial => dial.turned(), (a, b) => a.angle == b.angle)
+  expect dial.angle == 270
 }
