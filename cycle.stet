@@ -16,13 +16,35 @@ pub type Period = Int where it >= 1
 // `period` states forever.
 pub data Cycle { lead_in: Count, period: Period }
 
-// Returns the smallest lead-in and period that describe the sequence.
-pub fn find<T: Copy>(start: T, step: pure fn(take T) -> T, same: pure fn(T, T) -> Bool) -> Cycle {
-  period = search(start, Int.max_value(), step, same).period else panic("ran out of step numbers")
+// The answer needed more than `max_steps` calls of `step`. The sequence may still have a loop.
+pub data GaveUp { max_steps: Count }
+
+GaveUp is Shown {
+  fn text(self) -> Text {
+    "gave up at max_steps = {@max_steps}, though there may still be a loop"
+  }
+}
+
+// No run could take this many steps, which at one a nanosecond would last 292 years.
+const no_limit = Int.max_value()
+
+// Returns the smallest lead-in and period that describe the sequence. It calls `step` at most
+// 4 * (lead_in + period) times, and fails if it would need more calls than `max_steps`.
+pub fn find<T: Copy>(
+  start: T,
+  step: pure fn(take T) -> T,
+  same: pure fn(T, T) -> Bool,
+  max_steps: Count = no_limit,
+) -> Cycle fails GaveUp {
+  Hare { at, period: found, .. } = search(start, max_steps, step, same)
+  period = found else fail GaveUp { max_steps }
+  if period > max_steps - at { fail GaveUp { max_steps } }
 
   // Two states that are a period apart are first the same where the loop begins.
   var behind = copy start, ahead = advance(start, period, step), lead_in = 0
+  max_lead_in = (max_steps - at - period) / 2
   while not same(behind, ahead) {
+    if lead_in == max_lead_in { fail GaveUp { max_steps } }
     behind = step(behind)
     ahead = step(ahead)
     lead_in += 1
@@ -31,18 +53,21 @@ pub fn find<T: Copy>(start: T, step: pure fn(take T) -> T, same: pure fn(T, T) -
   Cycle { lead_in, period }
 }
 
-// Returns the state after `steps` steps. It never takes more steps than that, so the sequence
-// doesn't have to loop.
+// Returns the state at step number `target`. It calls `step` at most 4 * (lead_in + period) times,
+// and fails if it would need more calls than `max_steps`. It never goes past `target`, so the
+// sequence doesn't have to loop.
 pub fn jump<T: Copy>(
   start: T,
-  steps: Count,
+  target: Count,
   step: pure fn(take T) -> T,
   same: pure fn(T, T) -> Bool,
-) -> T {
-  Hare { state, at, period } = search(start, steps, step, same)
+  max_steps: Count = no_limit,
+) -> T fails GaveUp {
+  Hare { state, at, period } = search(start, min(target, max_steps), step, same)
 
   // Whole laps of the loop change nothing.
-  steps_left = if period is some(lap) { (steps - at) % lap } else { steps - at }
+  steps_left = if period is some(lap) { (target - at) % lap } else { target - at }
+  if steps_left > max_steps - at { fail GaveUp { max_steps } }
   advance(state, steps_left, step)
 }
 

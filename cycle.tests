@@ -66,23 +66,23 @@ test "every short jump lands where stepping does" {
     for period in 1..=17 {
       shape = Cycle { lead_in, period }
       var state = 0
-      for steps in 0..100 {
-        expect jump(0, steps, n => next_in(shape, n), equal) == state
+      for target in 0..100 {
+        expect jump(0, target, n => next_in(shape, n), equal) == state
         state = next_in(shape, state)
       }
     }
   }
 }
 
-test "a jump lands where stepping does" (start: State, next: Successors, steps: u8) {
-  expect jump(start, steps, n => next[n], equal) == walk(start, steps, n => next[n])
+test "a jump lands where stepping does" (start: State, next: Successors, target: u8) {
+  expect jump(start, target, n => next[n], equal) == walk(start, target, n => next[n])
 }
 
 test "a jump can go as far as an Int counts" {
   shape = Cycle { lead_in: each(0, 1, 1000), period: each(1, 7, 1024) }
-  steps = Int.max_value() - each(0, 1)
-  landing = jump(0, steps, n => next_in(shape, n), equal)
-  expect landing == shape.lead_in + (steps - shape.lead_in) % shape.period
+  target = Int.max_value() - each(0, 1)
+  landing = jump(0, target, n => next_in(shape, n), equal)
+  expect landing == shape.lead_in + (target - shape.lead_in) % shape.period
 }
 
 test "a jump doesn't need a loop" { expect jump(0, 1000, n => n + 1, equal) == 1000 }
@@ -96,3 +96,62 @@ test "a jump is right in what the caller's test looks at" {
   dial = jump(start, 1_000_000_000_003, dial => dial.turned(), (a, b) => a.angle == b.angle)
   expect dial.angle == 270
 }
+
+// A pure function can't count its own calls, but a test can count a port's.
+port Counted {
+  next(shape: Cycle, state: Int) pure -> Int
+}
+
+type Shaped {}
+
+Shaped is Counted {
+  fn next(self, shape: Cycle, state: Int) -> Int { next_in(shape, state) }
+}
+
+with Counted = Shaped {}
+
+// Checks that `answer` succeeds under just those limits that cover the steps it needs, and that it
+// keeps to every limit. Returns the steps that it needs.
+fn try_every_limit<T: Equal + Owned>(expected: T, answer: fn(Count) -> T fails GaveUp) -> Int {
+  expect answer(Int.max_value()) == expected
+  needed = Counted.next.calls.size
+
+  for max_steps in 0..=needed + 1 {
+    calls_before = Counted.next.calls.size
+    if max_steps < needed {
+      expect answer(max_steps) fails GaveUp { max_steps }
+    } else {
+      expect answer(max_steps) == expected
+    }
+
+    expect Counted.next.calls.size - calls_before <= max_steps
+  }
+
+  needed
+}
+
+test "finding keeps to its limit, and gives up only when it has to" {
+  shape = Cycle { lead_in: each(0..10), period: each(1..10) }
+  needed = try_every_limit(shape, limit => find(0, n => Counted.next(shape, n), equal, limit))
+  expect needed <= 4 * (shape.lead_in + shape.period)
+}
+
+test "a jump keeps to its limit, and gives up only when it has to" {
+  shape = Cycle { lead_in: each(0, 1, 4, 7), period: each(1, 2, 5, 9) }
+  target = each(0, 1, 6, 20, 1001, 1002)
+  expected = walk(0, target, n => next_in(shape, n))
+  needed =
+    try_every_limit(expected, limit => jump(0, target, n => Counted.next(shape, n), equal, limit))
+  expect needed <= min(target, 4 * (shape.lead_in + shape.period))
+}
+
+test "a limit ends the search of a sequence that never loops" {
+  expect find(0, n => n + 1, equal, max_steps: 1000) fails GaveUp { max_steps: 1000 }
+  expect jump(0, 1001, n => n + 1, equal, max_steps: 1000) fails GaveUp { max_steps: 1000 }
+}
+
+test "a limit ends the search of a state that isn't equal to itself" {
+  expect find(0.0 / 0.0, x => x, (a, b) => a == b, max_steps: 100) fails GaveUp { .. }
+}
+
+expect "{GaveUp { max_steps: 50 }}" == "gave up at max_steps = 50, though there may still be a loop"
