@@ -8,6 +8,8 @@
 
 pub module
 
+import big { Nat }
+
 // A number of steps.
 pub type Count = Int where it >= 0
 pub type Period = Int where it >= 1
@@ -69,6 +71,33 @@ pub fn jump<T: Copy>(
   steps_left = if period is some(lap) { (target - at) % lap } else { target - at }
   if steps_left > max_steps - at { fail GaveUp { max_steps } }
   advance(state, steps_left, step)
+}
+
+// The same as `jump`, for a step number of any size, such as 10^100.
+pub fn jump_big<T: Copy>(
+  start: T,
+  target: Nat,
+  step: pure fn(take T) -> T,
+  same: pure fn(T, T) -> Bool,
+  max_steps: Count = no_limit,
+) -> T fails GaveUp {
+  if to_count(target) is some(near) { return jump(start, near, step, same, max_steps) }
+
+  // The target is beyond any limit, so only a loop can lead to it.
+  Hare { state, at, period } = search(start, max_steps, step, same)
+  lap = period else fail GaveUp { max_steps }
+  steps_left = distance_mod(at, target, lap)
+  if steps_left > max_steps - at { fail GaveUp { max_steps } }
+  advance(state, steps_left, step)
+}
+
+fn to_count(number: Nat) -> Count? { Count.of(try number.to_u64()) }
+
+// Returns (target - at) % period.
+fn distance_mod(at: Count, target: Nat, period: Period) -> Count {
+  distance = target.checked_sub(Nat.from_u64(u64(at))) else panic("the target is still ahead")
+  division = distance.div_rem(Nat.from_u64(u64(period))) else panic("a period isn't 0")
+  to_count(division.remainder) else panic("a remainder is less than the period")
 }
 
 // Where a search stopped. It has a period if it had come round to an earlier state.

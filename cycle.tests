@@ -1,3 +1,5 @@
+import big { Nat }
+
 fn equal<T: Equal>(a: T, b: T) -> Bool { a == b }
 
 // Counts up from 0, and drops back to the loop's first state after its last.
@@ -155,3 +157,40 @@ test "a limit ends the search of a state that isn't equal to itself" {
 }
 
 expect "{GaveUp { max_steps: 50 }}" == "gave up at max_steps = 50, though there may still be a loop"
+
+fn power(base: u64, exponent: Size) -> Nat { Nat.from_u64(base).pow(exponent) }
+
+test "a big jump to a near step lands where stepping does" (
+  start: State,
+  next: Successors,
+  target: u8,
+) {
+  landing = jump_big(start, Nat.from_u64(target), n => next[n], equal)
+  expect landing == walk(start, target, n => next[n])
+}
+
+test "a big jump is right on both sides of the largest Int and the largest u64" {
+  shape = Cycle { lead_in: each(0, 5), period: each(1, 7, 12) }
+  offset = each(0..4)
+  bits = each(63, 64)
+  target = power(2, bits - 1).add(Nat.from_u64((u64(1) << (bits - 1)) - 2 + u64(offset)))
+  place_in_loop = ((i128(1) << bits) - 2 + offset - shape.lead_in) % shape.period
+  expect jump_big(0, target, n => next_in(shape, n), equal) == shape.lead_in + place_in_loop
+}
+
+// Python's pow(2, 10**100, 1000) gives this.
+expect jump_big(1, power(10, 100), n => n * 2 % 1000, equal) == 376
+
+test "a big jump keeps to its limit, and gives up only when it has to" {
+  shape = Cycle { lead_in: each(0, 1, 4, 7), period: each(1, 2, 5, 10) }
+  offset = each(0, 1, 8)
+
+  // Each of those periods divides both 10^30 and 10.
+  target = power(10, 30).add(Nat.from_u64(u64(offset)))
+  expected = walk(0, 10 + offset, n => next_in(shape, n))
+  needed = try_every_limit(expected, limit => {
+    jump_big(0, target, n => Counted.next(shape, n), equal, limit)
+  })
+
+  expect needed <= 4 * (shape.lead_in + shape.period)
+}
