@@ -8,6 +8,8 @@
 
 pub module
 
+part proofs/cycle
+
 import big { Nat }
 
 // A number of steps.
@@ -30,6 +32,39 @@ GaveUp is Shown {
 // No run could take this many steps, which at one a nanosecond would last 292 years.
 const no_limit = Int.max_value()
 
+// The state that stepping one at a time gets to.
+pub spec fn state_at<T>(start: T, at: Int, step: fn(take T) -> T) -> T {
+  if at <= 0 { start } else { step(state_at(start, at - 1, step)) }
+}
+
+// The state at step `at` is seen again `gap` steps later.
+pub spec fn comes_back<T>(
+  start: T,
+  at: Int,
+  gap: Int,
+  step: fn(take T) -> T,
+  same: fn(T, T) -> Bool,
+) -> Bool {
+  same(state_at(start, at, step), state_at(start, at + gap, step))
+}
+
+// What the package asks of `same`: it's an equivalence, and stepping preserves it.
+pub spec fn is_lawful<T>(step: fn(take T) -> T, same: fn(T, T) -> Bool) -> Bool {
+  (every a: T { same(a, a) })
+    and (every a: T {
+      every b: T {
+        if same(a, b) { same(b, a) and same(step(a), step(b)) }
+      }
+    })
+    and (every a: T {
+      every b: T {
+        every c: T {
+          if same(a, b) and same(b, c) { same(a, c) }
+        }
+      }
+    })
+}
+
 // Returns the smallest lead-in and period that describe the sequence. It calls `step` at most
 // 4 * (lead_in + period) times, and fails if it would need more calls than `max_steps`.
 pub fn find<T: Copy>(
@@ -38,6 +73,22 @@ pub fn find<T: Copy>(
   same: pure fn(T, T) -> Bool,
   max_steps: Count = no_limit,
 ) -> Cycle fails GaveUp {
+  // From the lead-in on, every state comes back after one period.
+  claim if succeeds and is_lawful(step, same) {
+    every at: Count {
+      if at >= result.lead_in { comes_back(start, at, result.period, step, same) }
+    }
+  }
+
+  // No state comes back sooner than that, and none before the lead-in ever does.
+  claim if succeeds and is_lawful(step, same) {
+    every other: Cycle {
+      if comes_back(start, other.lead_in, other.period, step, same) {
+        result.lead_in <= other.lead_in and result.period <= other.period
+      }
+    }
+  }
+
   Hare { at, period: found, .. } = search(start, max_steps, step, same)
   period = found else fail GaveUp { max_steps }
   if period > max_steps - at { fail GaveUp { max_steps } }
@@ -46,10 +97,29 @@ pub fn find<T: Copy>(
   var behind = copy start, ahead = advance(start, period, step), lead_in = 0
   max_lead_in = (max_steps - at - period) / 2
   while not same(behind, ahead) {
+    invariant identical(behind, state_at(start, lead_in, step))
+    invariant identical(ahead, state_at(start, lead_in + period, step))
+    invariant every earlier in 0..lead_in { not comes_back(start, earlier, period, step, same) }
+
     if lead_in == max_lead_in { fail GaveUp { max_steps } }
     behind = step(behind)
     ahead = step(ahead)
     lead_in += 1
+  }
+
+  prove every later: Count {
+    if is_lawful(step, same) and later >= lead_in { comes_back(start, later, period, step, same) }
+  } by {
+    keeps_coming_back(start, lead_in, period, later, step, same)
+  }
+
+  prove every other: Cycle {
+    if is_lawful(step, same) and comes_back(start, other.lead_in, other.period, step, same) {
+      lead_in <= other.lead_in and period <= other.period
+    }
+  } by {
+    shares_gaps(start, other.lead_in, other.period, lead_in, period, step, same)
+    shares_gaps(start, at - period, period, other.lead_in, other.period, step, same)
   }
 
   Cycle { lead_in, period }
@@ -113,9 +183,24 @@ fn search<T: Copy>(
   step: pure fn(take T) -> T,
   same: pure fn(T, T) -> Bool,
 ) -> Hare<T> {
+  claim identical(result.state, state_at(start, result.at, step))
+  claim result.at <= last and (result.period is not none or result.at == last)
+  claim if result.period is some(period) {
+    period <= result.at
+      and comes_back(start, result.at - period, period, step, same)
+      and every gap in 1..period { not comes_back(start, result.at - period, gap, step, same) }
+  }
+
   var tortoise = copy start, tortoise_at = 0
   var hare = copy start, hare_at = 0
   while hare_at < last {
+    invariant 0 <= tortoise_at <= hare_at <= min(last, 2 * tortoise_at)
+    invariant identical(tortoise, state_at(start, tortoise_at, step))
+    invariant identical(hare, state_at(start, hare_at, step))
+    invariant every tried in 1..=hare_at - tortoise_at {
+      not comes_back(start, tortoise_at, tried, step, same)
+    }
+
     hare = step(hare)
     hare_at += 1
     gap = hare_at - tortoise_at
@@ -127,7 +212,14 @@ fn search<T: Copy>(
 }
 
 fn advance<T: Copy>(take start: T, steps: Count, step: pure fn(take T) -> T) -> T {
+  claim identical(result, state_at(start, steps, step))
+
   var state = start
-  for _ in 0..steps { state = step(state) }
+  for done in 0..steps {
+    invariant identical(state, state_at(old start, done, step))
+
+    state = step(state)
+  }
+
   state
 }

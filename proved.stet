@@ -1,0 +1,14 @@
+// This file is only here for its proofs, and the package's users can't import it.
+//
+// A function that takes closures is only proved for the closures that it's given. These ones call a
+// port that nothing provides, so the proofs know nothing about them, and hold for any.
+import ./cycle { Count, Cycle }
+
+pub port Unknown {
+  step(state: Int) pure -> Int
+  same(a: Int, b: Int) pure -> Bool
+}
+
+pub fn find(start: Int, max_steps: Count) -> Cycle {
+  cycle.find(start, Unknown.step, Unknown.same, max_steps)
+}
