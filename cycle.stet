@@ -135,11 +135,22 @@ pub fn jump<T: Copy>(
   same: pure fn(T, T) -> Bool,
   max_steps: Count = no_limit,
 ) -> T fails GaveUp {
+  claim if succeeds and is_lawful(step, same) { same(result, state_at(start, target, step)) }
+  claim if target <= max_steps { succeeds }
+
   Hare { state, at, period } = search(start, min(target, max_steps), step, same)
 
   // Whole laps of the loop change nothing.
   steps_left = if period is some(lap) { (target - at) % lap } else { target - at }
   if steps_left > max_steps - at { fail GaveUp { max_steps } }
+  proof {
+    steps_add_up(start, at, steps_left, step)
+    if is_lawful(step, same) and period is some(lap) {
+      keeps_coming_back(start, at - lap, lap, at, step, same)
+      laps_change_nothing(start, at, lap, target - at, step, same)
+    }
+  }
+
   advance(state, steps_left, step)
 }
 
@@ -151,6 +162,12 @@ pub fn jump_big<T: Copy>(
   same: pure fn(T, T) -> Bool,
   max_steps: Count = no_limit,
 ) -> T fails GaveUp {
+  claim if succeeds and is_lawful(step, same) {
+    same(result, state_at(start, target.value(), step))
+  }
+
+  claim if target.value() <= max_steps { succeeds }
+
   if to_count(target) is some(near) { return jump(start, near, step, same, max_steps) }
 
   // The target is beyond any limit, so only a loop can lead to it.
@@ -158,13 +175,23 @@ pub fn jump_big<T: Copy>(
   lap = period else fail GaveUp { max_steps }
   steps_left = distance_mod(at, target, lap)
   if steps_left > max_steps - at { fail GaveUp { max_steps } }
+  proof {
+    steps_add_up(start, at, steps_left, step)
+    if is_lawful(step, same) {
+      keeps_coming_back(start, at - lap, lap, at, step, same)
+      laps_change_nothing(start, at, lap, target.value() - at, step, same)
+    }
+  }
+
   advance(state, steps_left, step)
 }
 
 fn to_count(number: Nat) -> Count? { Count.of(try number.to_u64()) }
 
-// Returns (target - at) % period.
 fn distance_mod(at: Count, target: Nat, period: Period) -> Count {
+  proved require at <= target.value()
+  claim result == (target.value() - at) % period
+
   distance = target.checked_sub(Nat.from_u64(u64(at))) else panic("the target is still ahead")
   division = distance.div_rem(Nat.from_u64(u64(period))) else panic("a period isn't 0")
   to_count(division.remainder) else panic("a remainder is less than the period")

@@ -2,6 +2,7 @@
 //
 // A function that takes closures is only proved for the closures that it's given. These ones call a
 // port that nothing provides, so the proofs know nothing about them, and hold for any.
+import big { Nat }
 import ./cycle { Count, Cycle }
 
 pub port Unknown {
@@ -11,4 +12,12 @@ pub port Unknown {
 
 pub fn find(start: Int, max_steps: Count) -> Cycle {
   cycle.find(start, Unknown.step, Unknown.same, max_steps)
+}
+
+pub fn jump(start: Int, target: Count, max_steps: Count) -> Int {
+  cycle.jump(start, target, Unknown.step, Unknown.same, max_steps)
+}
+
+pub fn jump_big(start: Int, target: Nat, max_steps: Count) -> Int {
+  cycle.jump_big(start, target, Unknown.step, Unknown.same, max_steps)
 }

@@ -1,6 +1,14 @@
 // Facts about a sequence that the package's proofs need.
 part of cycle
 
+// Walking on from one step is the same as walking further from the start.
+proof fn steps_add_up<T>(start: T, at: Int, more: Int, step: fn(take T) -> T) {
+  require at >= 0, more >= 0
+  claim identical(state_at(state_at(start, at, step), more, step), state_at(start, at + more, step))
+
+  if more > 0 { steps_add_up(start, at, more - 1, step) }
+}
+
 // Once a state comes back after `gap` steps, so does every later one.
 proof fn keeps_coming_back<T>(
   start: T,
@@ -39,5 +47,26 @@ proof fn shares_gaps<T>(
     keeps_coming_back(start, at, gap, at + gap, step, same)
     keeps_coming_back(start, at, gap, at + other_gap, step, same)
     shares_gaps(start, at + gap, gap, other_at, other_gap, step, same)
+  }
+}
+
+// Leaving out whole laps of the loop doesn't change where a walk ends.
+proof fn laps_change_nothing<T>(
+  start: T,
+  at: Int,
+  lap: Int,
+  distance: Int,
+  step: fn(take T) -> T,
+  same: fn(T, T) -> Bool,
+) {
+  require is_lawful(step, same), at >= 0, lap >= 1, distance >= 0
+  require comes_back(start, at, lap, step, same)
+  decreases distance
+  claim same(state_at(start, at + distance % lap, step), state_at(start, at + distance, step))
+
+  if distance >= lap {
+    laps_change_nothing(start, at, lap, distance - lap, step, same)
+    keeps_coming_back(start, at, lap, at + distance - lap, step, same)
+    prove (distance - lap) % lap == distance % lap
   }
 }
