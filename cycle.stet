@@ -65,6 +65,19 @@ pub spec fn is_lawful<T>(step: fn(take T) -> T, same: fn(T, T) -> Bool) -> Bool 
     })
 }
 
+// The sequence loops, and `steps` is at least 4 * (lead_in + period).
+pub spec fn is_enough<T>(
+  steps: Int,
+  start: T,
+  step: fn(take T) -> T,
+  same: fn(T, T) -> Bool,
+) -> Bool {
+  any shape: Cycle {
+    comes_back(start, shape.lead_in, shape.period, step, same)
+      and steps >= 4 * (shape.lead_in + shape.period)
+  }
+}
+
 // Returns the smallest lead-in and period that describe the sequence. It calls `step` at most
 // 4 * (lead_in + period) times, and fails if it would need more calls than `max_steps`.
 pub fn find<T: Copy>(
@@ -89,8 +102,11 @@ pub fn find<T: Copy>(
     }
   }
 
+  claim if is_lawful(step, same) and is_enough(max_steps, start, step, same) { succeeds }
+
   Hare { at, period: found, .. } = search(start, max_steps, step, same)
   period = found else fail GaveUp { max_steps }
+  proof if is_lawful(step, same) { first_gap_is_least(start, at - period, period, step, same) }
   if period > max_steps - at { fail GaveUp { max_steps } }
 
   // Two states that are a period apart are first the same where the loop begins.
@@ -137,20 +153,22 @@ pub fn jump<T: Copy>(
 ) -> T fails GaveUp {
   claim if succeeds and is_lawful(step, same) { same(result, state_at(start, target, step)) }
   claim if target <= max_steps { succeeds }
+  claim if is_lawful(step, same) and is_enough(max_steps, start, step, same) { succeeds }
 
   Hare { state, at, period } = search(start, min(target, max_steps), step, same)
 
   // Whole laps of the loop change nothing.
   steps_left = if period is some(lap) { (target - at) % lap } else { target - at }
-  if steps_left > max_steps - at { fail GaveUp { max_steps } }
   proof {
     steps_add_up(start, at, steps_left, step)
     if is_lawful(step, same) and period is some(lap) {
       keeps_coming_back(start, at - lap, lap, at, step, same)
+      first_gap_is_least(start, at - lap, lap, step, same)
       laps_change_nothing(start, at, lap, target - at, step, same)
     }
   }
 
+  if steps_left > max_steps - at { fail GaveUp { max_steps } }
   advance(state, steps_left, step)
 }
 
@@ -167,6 +185,7 @@ pub fn jump_big<T: Copy>(
   }
 
   claim if target.value() <= max_steps { succeeds }
+  claim if is_lawful(step, same) and is_enough(max_steps, start, step, same) { succeeds }
 
   if to_count(target) is some(near) { return jump(start, near, step, same, max_steps) }
 
@@ -174,15 +193,16 @@ pub fn jump_big<T: Copy>(
   Hare { state, at, period } = search(start, max_steps, step, same)
   lap = period else fail GaveUp { max_steps }
   steps_left = distance_mod(at, target, lap)
-  if steps_left > max_steps - at { fail GaveUp { max_steps } }
   proof {
     steps_add_up(start, at, steps_left, step)
     if is_lawful(step, same) {
       keeps_coming_back(start, at - lap, lap, at, step, same)
+      first_gap_is_least(start, at - lap, lap, step, same)
       laps_change_nothing(start, at, lap, target.value() - at, step, same)
     }
   }
 
+  if steps_left > max_steps - at { fail GaveUp { max_steps } }
   advance(state, steps_left, step)
 }
 
@@ -218,6 +238,13 @@ fn search<T: Copy>(
       and every gap in 1..period { not comes_back(start, result.at - period, gap, step, same) }
   }
 
+  claim every shape: Cycle {
+    if is_lawful(step, same) and comes_back(start, shape.lead_in, shape.period, step, same) {
+      result.at < latest_meeting(shape)
+        or (result.at == latest_meeting(shape) and result.period is not none)
+    }
+  }
+
   var tortoise = copy start, tortoise_at = 0
   var hare = copy start, hare_at = 0
   while hare_at < last {
@@ -226,6 +253,23 @@ fn search<T: Copy>(
     invariant identical(hare, state_at(start, hare_at, step))
     invariant every tried in 1..=hare_at - tortoise_at {
       not comes_back(start, tortoise_at, tried, step, same)
+    }
+
+    invariant every shape: Cycle {
+      if is_lawful(step, same) and comes_back(start, shape.lead_in, shape.period, step, same) {
+        tortoise_at + shape.period <= latest_meeting(shape) and hare_at < latest_meeting(shape)
+      }
+    }
+
+    prove every shape: Cycle {
+      if is_lawful(step, same)
+          and comes_back(start, shape.lead_in, shape.period, step, same)
+          and shape.lead_in <= tortoise_at {
+        comes_back(start, tortoise_at, shape.period, step, same)
+          and hare_at - tortoise_at < shape.period
+      }
+    } by {
+      keeps_coming_back(start, shape.lead_in, shape.period, tortoise_at, step, same)
     }
 
     hare = step(hare)

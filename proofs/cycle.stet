@@ -70,3 +70,29 @@ proof fn laps_change_nothing<T>(
     prove (distance - lap) % lap == distance % lap
   }
 }
+
+// The first gap after which some state comes back is the period, and every state in the loop has
+// it.
+proof fn first_gap_is_least<T>(
+  start: T,
+  at: Int,
+  gap: Int,
+  step: fn(take T) -> T,
+  same: fn(T, T) -> Bool,
+) {
+  require is_lawful(step, same), at >= 0, gap >= 1, comes_back(start, at, gap, step, same)
+  require every sooner in 1..gap { not comes_back(start, at, sooner, step, same) }
+  claim every shape: Cycle {
+    if comes_back(start, shape.lead_in, shape.period, step, same) {
+      gap <= shape.period and comes_back(start, shape.lead_in, gap, step, same)
+    }
+  } by {
+    shares_gaps(start, shape.lead_in, shape.period, at, gap, step, same)
+    shares_gaps(start, at, gap, shape.lead_in, shape.period, step, same)
+  }
+}
+
+// The last step at which the hare can meet the tortoise.
+spec fn latest_meeting(shape: Cycle) -> Int {
+  2 * max(shape.lead_in, shape.period - 1) + shape.period
+}
