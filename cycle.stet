@@ -106,36 +106,28 @@ pub fn find<T: Copy>(
 
   Hare { at, period: found, .. } = search(start, max_steps, step, same)
   period = found else fail GaveUp { max_steps }
-  proof if is_lawful(step, same) { first_gap_is_least(start, at - period, period, step, same) }
   if period > max_steps - at { fail GaveUp { max_steps } }
 
   // Two states that are a period apart are first the same where the loop begins.
   var behind = copy start, ahead = advance(start, period, step), lead_in = 0
-  max_lead_in = (max_steps - at - period) / 2
+  var steps_taken = at + period
   while not same(behind, ahead) {
+    invariant steps_taken == at + period + 2 * lead_in
     invariant identical(behind, state_at(start, lead_in, step))
     invariant identical(ahead, state_at(start, lead_in + period, step))
     invariant every earlier in 0..lead_in { not comes_back(start, earlier, period, step, same) }
 
-    if lead_in == max_lead_in { fail GaveUp { max_steps } }
+    if max_steps - steps_taken < 2 { fail GaveUp { max_steps } }
     behind = step(behind)
     ahead = step(ahead)
     lead_in += 1
+    steps_taken += 2
   }
 
   prove every later: Count {
     if is_lawful(step, same) and later >= lead_in { comes_back(start, later, period, step, same) }
   } by {
     keeps_coming_back(start, lead_in, period, later, step, same)
-  }
-
-  prove every other: Cycle {
-    if is_lawful(step, same) and comes_back(start, other.lead_in, other.period, step, same) {
-      lead_in <= other.lead_in and period <= other.period
-    }
-  } by {
-    shares_gaps(start, other.lead_in, other.period, lead_in, period, step, same)
-    shares_gaps(start, at - period, period, other.lead_in, other.period, step, same)
   }
 
   Cycle { lead_in, period }
@@ -163,7 +155,6 @@ pub fn jump<T: Copy>(
     steps_add_up(start, at, steps_left, step)
     if is_lawful(step, same) and period is some(lap) {
       keeps_coming_back(start, at - lap, lap, at, step, same)
-      first_gap_is_least(start, at - lap, lap, step, same)
       laps_change_nothing(start, at, lap, target - at, step, same)
     }
   }
@@ -197,7 +188,6 @@ pub fn jump_big<T: Copy>(
     steps_add_up(start, at, steps_left, step)
     if is_lawful(step, same) {
       keeps_coming_back(start, at - lap, lap, at, step, same)
-      first_gap_is_least(start, at - lap, lap, step, same)
       laps_change_nothing(start, at, lap, target.value() - at, step, same)
     }
   }
@@ -233,15 +223,18 @@ fn search<T: Copy>(
   claim identical(result.state, state_at(start, result.at, step))
   claim result.at <= last and (result.period is not none or result.at == last)
   claim if result.period is some(period) {
-    period <= result.at
-      and comes_back(start, result.at - period, period, step, same)
-      and every gap in 1..period { not comes_back(start, result.at - period, gap, step, same) }
+    period <= result.at and comes_back(start, result.at - period, period, step, same)
   }
 
   claim every shape: Cycle {
     if is_lawful(step, same) and comes_back(start, shape.lead_in, shape.period, step, same) {
-      result.at < latest_meeting(shape)
-        or (result.at == latest_meeting(shape) and result.period is not none)
+      if result.period is some(period) {
+        result.at <= latest_meeting(shape)
+          and period <= shape.period
+          and comes_back(start, shape.lead_in, period, step, same)
+      } else {
+        result.at < latest_meeting(shape)
+      }
     }
   }
 
@@ -275,7 +268,11 @@ fn search<T: Copy>(
     hare = step(hare)
     hare_at += 1
     gap = hare_at - tortoise_at
-    if same(tortoise, hare) { return Hare { state: hare, at: hare_at, period: gap } }
+    if same(tortoise, hare) {
+      proof if is_lawful(step, same) { first_gap_is_least(start, tortoise_at, gap, step, same) }
+      return Hare { state: hare, at: hare_at, period: gap }
+    }
+
     if gap > tortoise_at { (tortoise, tortoise_at) = (hare, hare_at) }
   }
 
