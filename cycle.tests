@@ -1,4 +1,5 @@
 import big { Nat }
+import tasks
 
 fn equal<T: Equal>(a: T, b: T) -> Bool { a == b }
 
@@ -193,4 +194,26 @@ test "a big jump keeps to its limit, and gives up only when it has to" {
   })
 
   expect needed <= 4 * (shape.lead_in + shape.period)
+}
+
+const state_size = 100_000
+
+// Builds a new large state each time, with its position in the first two bytes.
+fn next_large(shape: Cycle, state: [u8]) -> List<u8> {
+  position = state.be16(0) else panic("a state is longer than two bytes")
+  var next = List.filled(state_size, u8(0))
+  [high, low] = u16(next_in(shape, position)).be_bytes()
+  (next[0], next[1]) = (high, low)
+  next
+}
+
+test "a sequence of 500 large states needs room for only three besides the start" {
+  shape = Cycle { lead_in: 200, period: 300 }
+  start = List.filled(state_size, u8(0))
+  tasks.isolated(limits: tasks.Limits { memory: 4 * state_size - 1 }, () => {
+    expect find(start, state => next_large(shape, state), equal) == shape
+    near = jump(start, 1_000_000, state => next_large(shape, state), equal).be16(0)
+    far = jump_big(start, power(10, 100), state => next_large(shape, state), equal).be16(0)
+    expect near == 400 and far == 400
+  })
 }

@@ -48,3 +48,11 @@ pub fn jump_big(start: Int, target: Nat, max_steps: Count, shape: Cycle) -> Int 
 
   cycle.jump_big(start, target, Unknown.step, Unknown.same, max_steps)
 }
+
+// With states that own no memory, nothing is allocated, so no list of them can be growing.
+pub fn without_allocating(start: u8, target: Count, next: [u8; 256]) -> (Cycle, u8) {
+  claim never allocates
+
+  shape = cycle.find(start, n => next[n], (a, b) => a == b)
+  (shape, cycle.jump(start, target, n => next[n], (a, b) => a == b))
+}
