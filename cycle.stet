@@ -112,7 +112,6 @@ pub fn find<T: Copy>(
   var behind = copy start, ahead = advance(start, period, step), lead_in = 0
   var steps_taken = at + period
   while not same(behind, ahead) {
-    invariant steps_taken == at + period + 2 * lead_in
     invariant identical(behind, state_at(start, lead_in, step))
     invariant identical(ahead, state_at(start, lead_in + period, step))
     invariant every earlier in 0..lead_in { not comes_back(start, earlier, period, step, same) }

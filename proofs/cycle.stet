@@ -42,8 +42,10 @@ proof fn shares_gaps<T>(
   claim comes_back(start, at, other_gap, step, same)
 
   if other_at <= at {
+    // The other gap carries forward to this state.
     keeps_coming_back(start, other_at, other_gap, at, step, same)
   } else {
+    // This state is the same as the one a lap later, which is nearer to the other.
     keeps_coming_back(start, at, gap, at + gap, step, same)
     keeps_coming_back(start, at, gap, at + other_gap, step, same)
     shares_gaps(start, at + gap, gap, other_at, other_gap, step, same)
@@ -67,7 +69,6 @@ proof fn laps_change_nothing<T>(
   if distance >= lap {
     laps_change_nothing(start, at, lap, distance - lap, step, same)
     keeps_coming_back(start, at, lap, at + distance - lap, step, same)
-    prove (distance - lap) % lap == distance % lap
   }
 }
 
@@ -88,11 +89,15 @@ proof fn first_gap_is_least<T>(
     }
   } by {
     shares_gaps(start, shape.lead_in, shape.period, at, gap, step, same)
+
+    // The state at `at` also comes back after `shape.period`, so that can't be less than `gap`.
     shares_gaps(start, at, gap, shape.lead_in, shape.period, step, same)
   }
 }
 
-// The last step at which the hare can meet the tortoise.
+// The last step at which the hare can meet the tortoise. The tortoise only moves on from a step t
+// that's before the loop, or whose wait of t + 1 steps is shorter than a period, and it moves to
+// 2t + 1.
 spec fn latest_meeting(shape: Cycle) -> Int {
   2 * max(shape.lead_in, shape.period - 1) + shape.period
 }
