@@ -10,3 +10,7 @@
 3. Only a few states are held at once, however long the sequence is.
 4. Finding a loop takes time proportional to the lead-in plus the period, and so does a jump, however far it goes.
 5. My step limit is never exceeded, and running into it is never passed off as an answer.
+
+## Other rules
+- `find` gives up if it runs out of steps while it's measuring the lead-in, even though it has seen the loop by then. It returns no partial answer.
+- With no `max_steps`, the limit is the largest Int.

@@ -1,2 +1,51 @@
 # cycle
-Finds the lead-in and period of a repeatedly applied pure function while holding only a few states, and jumps ahead to any distant step.
+Finds the lead-in and period of a repeatedly applied pure function while holding only a few states, and jumps ahead to any distant step. It uses Brent's variant of the tortoise-and-hare method.
+
+Add it to a program with `stet add PATH/TO/THIS/FOLDER me/cycle`.
+
+    import big { Nat }
+    import me/cycle
+
+    // From 1, this gives 1, 2, 4, 8, 16, 32, 64, 28, ... 76, 52, and then 4 again.
+    fn double(n: Int) -> Int { n * 2 % 100 }
+    fn equal(a: Int, b: Int) -> Bool { a == b }
+
+    fn main() {
+      found = cycle.find(1, double, equal)
+      Console.print("lead-in {found.lead_in}, period {found.period}")  // lead-in 2, period 20
+
+      Console.print("{cycle.jump(1, 1_000_000_000_007, double, equal)}")  // 28
+      Console.print("{cycle.jump_big(1, Nat.from_u64(10).pow(100), double, equal)}")  // 76
+
+      // Set a limit if the sequence may never loop, or may take too long to.
+      _ = cycle.find(0, n => n + 1, equal, max_steps: 1000) catch gave_up {
+        Console.print("{gave_up}")  // gave up at max_steps = 1000, though there may still be a loop
+      }
+    }
+
+demo/main.stet measures two small random number generators, and fast-forwards the Game of Life.
+
+| Call | What it returns |
+|-|-|
+| `find(start, step, same)` | A `Cycle`. Its `lead_in` is the number of steps before the loop, and its `period` is the loop's length. |
+| `jump(start, target, step, same)` | The state after `target` steps, where `target` is an Int that's 0 or more. It never steps past `target`, so the sequence needn't loop. |
+| `jump_big(start, target, step, same)` | The same, for a `big.Nat` of any size. |
+
+- **A state** can be of any type that can be copied, and `start` is at step 0.
+- **`step`** and **`same`** have to be pure. `step` is handed its own state, so it can change a large one in place and return it.
+- **`same`** has to be an equivalence, and states that it calls the same have to step to states that it calls the same. Nothing checks that. `==` is usually right, but it fails for a NaN, and for a step that depends on a Map's order. `same` may ignore a part that doesn't affect the rest, such as a generation counter, but a jump then doesn't bring that part up to date.
+- **`max_steps`** is an optional last argument of each call, and limits how often `step` is called. If that isn't enough, the call fails with `GaveUp`, which says nothing about whether there's a loop. Without it, `find` keeps going on a sequence that never loops.
+
+## What's proved
+These are proved for Int states with any `step` and `same` at all, as long as those return. The first three also need `same` to keep to the rule above. The code is generic, so it can't treat other types of state differently.
+
+- From the lead-in on, every state comes back after one period. No state comes back sooner, and none before the lead-in ever does.
+- A jump's state is the same, by `same`, as the one that stepping gets to.
+- If there's a loop, each call makes at most 4 × (lead-in + period) calls of `step`, and at most that many of `same`. It doesn't give up if `max_steps` is at least that.
+- Neither function is called more than `max_steps` times. A jump calls neither more than `target` times, and doesn't give up if `max_steps` is at least `target`.
+- Given a `target` and a `max_steps` that aren't negative, no call panics, apart from a stack overflow in `big`'s division, which the proof for `jump_big` leaves out.
+
+## What's only tested
+- A call holds at most three states besides `start`, counting the one that `step` is building. That's tested with large states under a memory limit. The compiler also checks that `find` and `jump` allocate nothing when the states are bytes.
+- A call gives up only if its limit is less than the steps that it takes with no limit.
+- States that own or borrow memory work as Ints do.
