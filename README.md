@@ -37,7 +37,7 @@ demo/main.stet measures two small random number generators, and fast-forwards th
 - **`max_steps`** is an optional last argument of each call, and limits how often `step` is called. If that isn't enough, the call fails with `GaveUp`, which says nothing about whether there's a loop. Without it, `find` keeps going on a sequence that never loops.
 
 ## What's proved
-These are proved for Int states with any `step` and `same` at all, as long as those return. The first three also need `same` to keep to the rule above. The code is generic, so it can't treat other types of state differently.
+These are proved for Int states with any `step` and `same` at all, as long as those return. The first three also need `same` to keep to the rule above, and nothing more. With `==`, they're proved with no condition on `step`. The code is generic, so it can't treat other types of state differently.
 
 - From the lead-in on, every state comes back after one period. No state comes back sooner, and none before the lead-in ever does.
 - A jump's state is the same, by `same`, as the one that stepping gets to.

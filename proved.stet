@@ -4,7 +4,7 @@
 // port that nothing provides, so cycle.stet's claims are proved without knowing what they do. Going
 // through a port also lets the claims here count their calls.
 import big { Nat }
-import ./cycle { Count, Cycle, comes_back, is_lawful }
+import ./cycle { Count, Cycle, comes_back, is_enough, is_lawful, state_at }
 
 pub port Unknown {
   step(state: Int) pure -> Int
@@ -55,4 +55,83 @@ pub fn without_allocating(start: u8, target: Count, next: [u8; 256]) -> (Cycle, 
 
   shape = cycle.find(start, n => next[n], (a, b) => a == b)
   (shape, cycle.jump(start, target, n => next[n], (a, b) => a == b))
+}
+
+// cycle.stet's claims all depend on its spec functions, so a slip in one of those could leave them
+// true and empty. The claims from here on hold those functions to what the README says.
+
+spec fn state(start: Int, at: Int) -> Int { state_at(start, at, Unknown.step) }
+
+pub proof fn states_are_one_step_apart(start: Int, at: Count) {
+  claim state(start, 0) == start
+  claim state(start, at + 1) == Unknown.step(state(start, at))
+}
+
+// `is_lawful` asks no more of `same` than the README does.
+pub proof fn any_equivalence_that_stepping_preserves_is_lawful() {
+  require every a: Int { Unknown.same(a, a) }
+  require every a: Int, b: Int { Unknown.same(a, b) == Unknown.same(b, a) }
+  require every a: Int, b: Int, c: Int {
+    if Unknown.same(a, b) and Unknown.same(b, c) { Unknown.same(a, c) }
+  }
+
+  require every a: Int, b: Int {
+    if Unknown.same(a, b) { Unknown.same(Unknown.step(a), Unknown.step(b)) }
+  }
+
+  claim is_lawful<Int>(Unknown.step, Unknown.same)
+}
+
+// Nor does `is_enough` ask more of the limit.
+pub proof fn four_times_the_shape_is_enough(start: Int, max_steps: Count, shape: Cycle) {
+  require Unknown.same(state(start, shape.lead_in), state(start, shape.lead_in + shape.period))
+  require max_steps >= 4 * (shape.lead_in + shape.period)
+  claim comes_back(start, shape.lead_in, shape.period, Unknown.step, Unknown.same)
+  claim is_enough(max_steps, start, Unknown.step, Unknown.same)
+}
+
+fn equal(a: Int, b: Int) -> Bool { a == b }
+
+spec fn repeats(start: Int, shape: Cycle) -> Bool {
+  state(start, shape.lead_in) == state(start, shape.lead_in + shape.period)
+}
+
+// With `==`, nothing at all is asked of the step.
+pub fn find_by_equality(start: Int, max_steps: Count, shape: Cycle) -> Cycle {
+  claim if succeeds {
+    every at: Count {
+      if at >= result.lead_in { state(start, at) == state(start, at + result.period) }
+    }
+  }
+
+  claim if succeeds and repeats(start, shape) {
+    result.lead_in <= shape.lead_in and result.period <= shape.period
+  }
+
+  claim if repeats(start, shape) and max_steps >= 4 * (shape.lead_in + shape.period) { succeeds }
+  claim if repeats(start, shape) {
+    Unknown.step.calls.size <= 4 * (shape.lead_in + shape.period)
+  }
+
+  cycle.find(start, Unknown.step, equal, max_steps)
+}
+
+pub fn jump_by_equality(start: Int, target: Count, max_steps: Count, shape: Cycle) -> Int {
+  claim if succeeds { result == state(start, target) }
+  claim if repeats(start, shape) and max_steps >= 4 * (shape.lead_in + shape.period) { succeeds }
+  claim if repeats(start, shape) {
+    Unknown.step.calls.size <= 4 * (shape.lead_in + shape.period)
+  }
+
+  cycle.jump(start, target, Unknown.step, equal, max_steps)
+}
+
+pub fn jump_big_by_equality(start: Int, target: Nat, max_steps: Count, shape: Cycle) -> Int {
+  claim if succeeds { result == state(start, target.value()) }
+  claim if repeats(start, shape) and max_steps >= 4 * (shape.lead_in + shape.period) { succeeds }
+  claim if repeats(start, shape) {
+    Unknown.step.calls.size <= 4 * (shape.lead_in + shape.period)
+  }
+
+  cycle.jump_big(start, target, Unknown.step, equal, max_steps)
 }
