@@ -4,7 +4,7 @@
 // port that nothing provides, so cycle.stet's claims are proved without knowing what they do. Going
 // through a port also lets the claims here count their calls.
 import big { Nat }
-import ./cycle { Count, Cycle, comes_back, is_enough, is_lawful, state_at }
+import ./cycle { Count, Cycle, GaveUp, comes_back, is_enough, is_lawful, state_at }
 
 pub port Unknown {
   step(state: Int) pure -> Int
@@ -134,4 +134,29 @@ pub fn jump_big_by_equality(start: Int, target: Nat, max_steps: Count, shape: Cy
   }
 
   cycle.jump_big(start, target, Unknown.step, equal, max_steps)
+}
+
+// With no `max_steps`, the limit is the largest Int. Each call has its own default.
+pub fn find_with_no_limit(start: Int, shape: Cycle) -> Cycle {
+  claim succeeds or fails GaveUp { max_steps: Int.max_value() }
+  claim if repeats(start, shape) and 4 * (shape.lead_in + shape.period) <= Int.max_value() {
+    succeeds
+  }
+
+  cycle.find(start, Unknown.step, equal)
+}
+
+pub fn jump_with_no_limit(start: Int, target: Count) -> Int {
+  claim succeeds and result == state(start, target)
+
+  cycle.jump(start, target, Unknown.step, equal)
+}
+
+pub fn jump_big_with_no_limit(start: Int, target: Nat, shape: Cycle) -> Int {
+  claim succeeds or fails GaveUp { max_steps: Int.max_value() }
+  claim if repeats(start, shape) and 4 * (shape.lead_in + shape.period) <= Int.max_value() {
+    succeeds
+  }
+
+  cycle.jump_big(start, target, Unknown.step, equal)
 }
