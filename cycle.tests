@@ -1,4 +1,5 @@
 import big { Nat }
+import sim
 import tasks
 
 fn equal<T: Equal>(a: T, b: T) -> Bool { a == b }
@@ -216,4 +217,47 @@ test "a sequence of 500 large states needs room for only three besides the start
     far = jump_big(start, power(10, 100), state => next_large(shape, state), equal).be16(0)
     expect near == 400 and far == 400
   })
+}
+
+// The same step as `next_large`, but it changes the state that it's handed.
+fn next_in_place(shape: Cycle, take state: List<u8>) -> List<u8> {
+  position = state.be16(0) else panic("a state is longer than two bytes")
+  [high, low] = u16(next_in(shape, position)).be_bytes()
+  (state[0], state[1]) = (high, low)
+  state
+}
+
+// How many large states `work` allocates. Those are all copies if its step works in place.
+fn copies_made_by(work: fn() fails GaveUp) -> Int { sim.bytes_allocated(work) / state_size }
+
+test "a step that works in place isn't given a new copy of the state for each call" {
+  shape = Cycle { lead_in: each(0, 1024, 2000), period: each(1, 300, 1025) }
+  start = List.filled(state_size, u8(0))
+
+  // Each of at most two passes copies the start twice, and the tortoise copies the hare each time
+  // that its wait doubles.
+  most_copies = 4 + Nat.from_u64(u64(shape.lead_in + shape.period)).bit_length()
+
+  expect copies_made_by(() => {
+    expect find(start, state => next_in_place(shape, state), equal) == shape
+  }) <= most_copies
+
+  // The first is reached before the loop is seen, unless that's very short.
+  for target in [1000, 10_000] {
+    expected = walk(0, target, n => next_in(shape, n))
+    expect copies_made_by(() => {
+      landing = jump(start, target, state => next_in_place(shape, state), equal)
+      expect landing.be16(0) == expected
+    }) <= most_copies
+  }
+
+  // That's a whole number of laps beyond step 10,000.
+  far = power(10, 100).mul(Nat.from_u64(u64(shape.period))).add(Nat.from_u64(10_000))
+  for target in [Nat.from_u64(10_000), far] {
+    expected = walk(0, 10_000, n => next_in(shape, n))
+    expect copies_made_by(() => {
+      landing = jump_big(start, target, state => next_in_place(shape, state), equal)
+      expect landing.be16(0) == expected
+    }) <= most_copies
+  }
 }
