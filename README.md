@@ -50,5 +50,5 @@ These are proved for Int states with any `step` and `same` at all, as long as th
 - A call holds at most three states besides `start`, counting the one that `step` is building. That's tested with large states under a memory limit. The compiler also checks that `find` and `jump` allocate nothing when the states are bytes.
 - A `step` that works in place doesn't cost a copy for each call. The state is copied at most 4 times, and once more for each binary digit of lead-in + period.
 - A call gives up only if its limit is less than the steps that it takes with no limit.
-- States that own or borrow memory work as Ints do.
+- In all three calls, states that own or borrow memory work as Ints do.
 - An optimized build finds a period of 2^32, with no `max_steps`.

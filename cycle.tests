@@ -197,6 +197,62 @@ test "a big jump keeps to its limit, and gives up only when it has to" {
   expect needed <= 4 * (shape.lead_in + shape.period)
 }
 
+// Checks all three calls on any type that can be copied, so this won't compile if they ask for
+// more. `number` gives the Int that a state stands for.
+fn expect_same_as_ints<T: Copy>(
+  start: T,
+  next: Successors,
+  target: u8,
+  step: pure fn(take T) -> T,
+  number: pure fn(T) -> State,
+) {
+  shape = find_by_remembering(number(start), n => next[n])
+  expect find(start, step, (a, b) => number(a) == number(b)) == shape
+
+  near = walk(number(start), target, n => next[n])
+  expect number(jump(start, target, step, (a, b) => number(a) == number(b))) == near
+  expect number(jump_big(start, Nat.from_u64(target), step, (a, b) => number(a) == number(b)))
+    == near
+
+  // Whole laps are added to a step that's in the loop.
+  in_loop = shape.lead_in + target
+  far = power(10, 30).mul(Nat.from_u64(u64(shape.period))).add(Nat.from_u64(u64(in_loop)))
+  landing = jump_big(start, far, step, (a, b) => number(a) == number(b))
+  expect number(landing) == walk(number(start), in_loop, n => next[n])
+}
+
+test "states that own memory work as Ints do" (start: State, next: Successors, target: u8) {
+  expect_same_as_ints(
+    "x".repeat(start),
+    next,
+    target,
+    text => "x".repeat(next[text.size]),
+    text => text.size,
+  )
+}
+
+type Reader { table: [State], at: State }
+
+test "states that borrow memory work as Ints do" (start: State, next: Successors, target: u8) {
+  expect_same_as_ints(
+    Reader { table: next, at: start },
+    next,
+    target,
+    reader => Reader { ..reader, at: reader.table[reader.at] },
+    reader => reader.at,
+  )
+}
+
+fn without_first(word: Str) -> Str { word[min(1, word.size)..] }
+
+test "a jump can return a borrow of its start" {
+  word = Text("abcde")
+  expect jump(word[..], 2, without_first, equal) == "cde"
+  expect jump(word[..], 1000, without_first, equal) == ""
+  expect jump_big(word[..], Nat.from_u64(2), without_first, equal) == "cde"
+  expect jump_big(word[..], power(10, 100), without_first, equal) == ""
+}
+
 const state_size = 100_000
 
 // Builds a new large state each time, with its position in the first two bytes.
