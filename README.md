@@ -44,7 +44,7 @@ These are proved for Int states with any `step` and `same` at all, as long as th
 - If there's a loop, each call makes at most 4 × (lead-in + period) calls of `step`, and at most that many of `same`. It doesn't give up if `max_steps` is at least that.
 - Neither function is called more than `max_steps` times. A jump calls neither more than `target` times, and doesn't give up if `max_steps` is at least `target`.
 - With no `max_steps`, a call only gives up at a limit of the largest Int, so `jump` never does.
-- Given a `target` and a `max_steps` that aren't negative, no call panics, apart from a stack overflow in `big`'s division, which the proof for `jump_big` leaves out.
+- Given a `target` and a `max_steps` that aren't negative, no call panics.
 
 ## What's only tested
 - A call holds at most three states besides `start`, counting the one that `step` is building. That's tested with large states under a memory limit. The compiler also checks that `find` and `jump` allocate nothing when the states are bytes.

@@ -202,7 +202,9 @@ fn distance_mod(at: Count, target: Nat, period: Period) -> Count {
   claim result == (target.value() - at) % period
 
   distance = target.checked_sub(Nat.from_u64(u64(at))) else panic("the target is still ahead")
-  division = distance.div_rem(Nat.from_u64(u64(period))) else panic("a period isn't 0")
+
+  // `div_rem` is no faster for so small a divisor, and its recursion can't be proved not to panic.
+  division = distance.long_div_rem(Nat.from_u64(u64(period))) else panic("a period isn't 0")
   to_count(division.remainder) else panic("a remainder is less than the period")
 }
 

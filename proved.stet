@@ -40,8 +40,7 @@ pub fn jump(start: Int, target: Count, max_steps: Count, shape: Cycle) -> Int {
 }
 
 pub fn jump_big(start: Int, target: Nat, max_steps: Count, shape: Cycle) -> Int {
-  // big's division can recurse, and no proof rules out running out of stack.
-  claim never panics except ["deep recursion"]
+  claim never panics
   claim terminates
   claim calls_at_most(min(target.value(), max_steps))
   claim if has_loop(start, shape) { calls_at_most(4 * (shape.lead_in + shape.period)) }
