@@ -183,6 +183,15 @@ test "a big jump is right on both sides of the largest Int and the largest u64" 
 // Python's pow(2, 10**100, 1000) gives this.
 expect jump_big(1, power(10, 100), n => n * 2 % 1000, equal) == 376
 
+// This would run out of time if the work grew with the square of either size.
+test "a big jump copes with a long loop, and a step number of 64 million bits" {
+  shape = Cycle { lead_in: 500_000, period: (1 << 20) - 1 }
+
+  // Every power of 2^20 leaves 1 when it's divided by that period.
+  target = Nat.from_u64(1).shl(20 * 3_200_000)
+  expect jump_big(0, target, n => next_in(shape, n), equal) == 1 << 20
+}
+
 test "a big jump keeps to its limit, and gives up only when it has to" {
   shape = Cycle { lead_in: each(0, 1, 4, 7), period: each(1, 2, 5, 10) }
   offset = each(0, 1, 8)
