@@ -33,24 +33,26 @@ demo/main.stet measures two small random number generators, and fast-forwards th
 
 - **A state** can be of any type that can be copied, and `start` is at step 0.
 - **`step`** and **`same`** have to be pure. `step` is handed its own state, so it can change a large one in place and return it.
-- **`same`** has to be an equivalence, and states that it calls the same have to step to states that it calls the same. Nothing checks that. `==` is usually right, but it fails for a NaN, and for a step that depends on a Map's order. `same` may ignore a part that doesn't affect the rest, such as a generation counter, but a jump then doesn't bring that part up to date.
+- **`same`** has to be an equivalence, and states that it calls the same have to step to states that it calls the same. Nothing checks that. `==` is usually right, but it fails for a NaN, and for a step that depends on a Map's order or tells 0.0 from -0.0. `same` may ignore a part that doesn't affect the rest, such as a generation counter, but a jump then doesn't bring that part up to date.
 - **`max_steps`** is an optional last argument of each call, and limits how often `step` is called. If that isn't enough, the call fails with `GaveUp`, which says nothing about whether there's a loop. Without it, `find` keeps going on a sequence that never loops.
 
 ## What's proved
-These are proved for Int states with any `step` and `same` at all, as long as those return. The first four also need `same` to keep to the rule above, and nothing more. With `==`, the first three are also proved with no condition on `step`. The code is generic, so it can't treat other types of state differently.
+These are proved for Int states with any `step` and `same` at all, as long as those return. The first four also need `same` to keep to the rule above, and nothing more. With `==` on Ints, the first three are also proved with no condition on `step`.
 
 - From the lead-in on, every state comes back after one period. No state comes back sooner, and none before the lead-in ever does.
 - A jump's state is the same, by `same`, as the one that stepping gets to.
 - If there's a loop, each call makes at most 4 × (lead-in + period) calls of `step`, and at most that many of `same`. It doesn't give up if `max_steps` is at least that.
-- `find` and `jump` do no other work that grows faster than that: at most 12 × (lead-in + period) steps in Stet's model of cost, besides what `step` and `same` do themselves.
-- Neither function is called more than `max_steps` times. A jump calls neither more than `target` times, and doesn't give up if `max_steps` is at least `target`.
+- If there's a loop, all of `find`'s or `jump`'s work is linear too. It's at most 12 × (lead-in + period) steps in Stet's model of cost, besides what `step` and `same` do themselves.
+- Neither `step` nor `same` is called more than `max_steps` times. A jump calls neither more than `target` times, and doesn't give up if `max_steps` is at least `target`.
 - With no `max_steps`, a call only gives up at a limit of the largest Int, so `jump` never does.
-- Given a `target` and a `max_steps` that aren't negative, no call panics.
+- Given a `target` and a `max_steps` that aren't negative, no call panics, and every call ends.
+
+The proofs stop at Int states. The code is generic, so it can't treat other types differently, but whether your `same` keeps to the rule is up to you, and a larger state costs more to copy. `jump_big`'s proofs rely on `big`'s own claims about its arithmetic. Running out of memory isn't covered.
 
 ## What's only tested
 - A call holds at most three states besides `start`, counting the one that `step` is building. That's tested with large states under a memory limit. The compiler also checks that `find` and `jump` allocate nothing when the states are bytes.
-- A `step` that works in place doesn't cost a copy for each call. The state is copied at most 4 times, and once more for each binary digit of lead-in + period.
-- The rest of `jump_big`'s work, besides its calls, is linear too. It has to read `target`, so it also takes time and memory in proportion to that number's digits. It's tested with a period of a million and a `target` of 64 million bits.
+- A `step` that works in place doesn't cost a copy for each call. The state is copied at most 4 times, plus once for each binary digit of lead-in + period.
+- `jump_big`'s work between its calls of `step` and `same` is linear in lead-in + period, and in the number of `target`'s digits. That's tested with a period of a million and a `target` of 64 million bits.
 - A call gives up only if its limit is less than the steps that it takes with no limit.
 - In all three calls, states that own or borrow memory work as Ints do.
 - An optimized build finds a period of 2^32, with no `max_steps`.
