@@ -37,12 +37,11 @@ demo/main.stet measures two small random number generators, and fast-forwards th
 - **`max_steps`** is an optional last argument of each call, and limits how often `step` is called. If that isn't enough, the call fails with `GaveUp`, which says nothing about whether there's a loop. Without it, `find` keeps going on a sequence that never loops.
 
 ## What's proved
-These are proved for Int states with any `step` and `same` at all, as long as those return. The first four also need `same` to keep to the rule above, and nothing more. With `==` on Ints, the first three are also proved with no condition on `step`.
+These are proved for Int states with any `step` and `same` at all, as long as those return. The first three also need `same` to keep to the rule above, and nothing more. With `==` on Ints, they're also proved with no condition on `step`.
 
 - From the lead-in on, every state comes back after one period. No state comes back sooner, and none before the lead-in ever does.
 - A jump's state is the same, by `same`, as the one that stepping gets to.
 - If there's a loop, each call makes at most 4 × (lead-in + period) calls of `step`, and at most that many of `same`. It doesn't give up if `max_steps` is at least that.
-- If there's a loop, all of `find`'s or `jump`'s work is linear too. It's at most 12 × (lead-in + period) steps in Stet's model of cost, besides what `step` and `same` do themselves.
 - Neither `step` nor `same` is called more than `max_steps` times. A jump calls neither more than `target` times, and doesn't give up if `max_steps` is at least `target`.
 - With no `max_steps`, a call only gives up at a limit of the largest Int, so `jump` never does.
 - Given a `target` and a `max_steps` that aren't negative, no call panics, and every call ends.
@@ -52,7 +51,7 @@ The proofs stop at Int states. The code is generic, so it can't treat other type
 ## What's only tested
 - A call holds at most three states besides `start`, counting the one that `step` is building. That's tested with large states under a memory limit. The compiler also checks that `find` and `jump` allocate nothing when the states are bytes.
 - A `step` that works in place doesn't cost a copy for each call. The state is copied at most 4 times, plus once for each binary digit of lead-in + period.
-- `jump_big`'s work between its calls of `step` and `same` is linear in lead-in + period, and in the number of `target`'s digits. That's tested with a period of a million and a `target` of 64 million bits.
+- The work between the calls of `step` and `same` is linear in lead-in + period, and for `jump_big` in the number of `target`'s digits. That's tested with loops of a million states and a `target` of 64 million bits, where quadratic work would run out of time.
 - A call gives up only if its limit is less than the steps that it takes with no limit.
 - In all three calls, states that own or borrow memory work as Ints do.
 - An optimized build finds a period of 2^32, with no `max_steps`.

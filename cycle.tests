@@ -183,7 +183,15 @@ test "a big jump is right on both sides of the largest Int and the largest u64" 
 // Python's pow(2, 10**100, 1000) gives this.
 expect jump_big(1, power(10, 100), n => n * 2 % 1000, equal) == 376
 
-// This would run out of time if the work grew with the square of either size.
+// The proofs only count calls of `step` and `same`. These two tests would run out of time if the
+// work between those grew with the square of a size.
+test "finding and jumping cope with a long lead-in and a long loop" {
+  shape = Cycle { lead_in: 1_000_000, period: 1_500_000 }
+  expect find(0, n => next_in(shape, n), equal) == shape
+  expect jump(0, 2_000_000 + 1_000_000_000 * shape.period, n => next_in(shape, n), equal)
+    == 2_000_000
+}
+
 test "a big jump copes with a long loop, and a step number of 64 million bits" {
   shape = Cycle { lead_in: 500_000, period: (1 << 20) - 1 }
 

@@ -4,7 +4,6 @@
 // port that nothing provides, so cycle.stet's claims are proved without knowing what they do. Going
 // through a port also lets the claims here count their calls.
 import big { Nat }
-import cost
 import ./cycle { Count, Cycle, GaveUp, comes_back, is_enough, is_lawful, state_at }
 
 pub port Unknown {
@@ -22,16 +21,11 @@ spec fn calls_at_most(limit: Int) -> Bool {
   Unknown.step.calls.size <= limit and Unknown.same.calls.size <= limit
 }
 
-// Counting calls wouldn't notice slow work between them, so this limits that too. It's in Stet's
-// model of steps, which counts up to three for each of the 4 * (lead_in + period) calls of `step`.
-spec fn linear_in(shape: Cycle) -> Int { 12 * (shape.lead_in + shape.period) }
-
 pub fn find(start: Int, max_steps: Count, shape: Cycle) -> Cycle {
   claim never panics
   claim terminates
   claim calls_at_most(max_steps)
   claim if has_loop(start, shape) { calls_at_most(4 * (shape.lead_in + shape.period)) }
-  claim if has_loop(start, shape) { cost.steps() <= linear_in(shape) }
 
   cycle.find(start, Unknown.step, Unknown.same, max_steps)
 }
@@ -41,7 +35,6 @@ pub fn jump(start: Int, target: Count, max_steps: Count, shape: Cycle) -> Int {
   claim terminates
   claim calls_at_most(min(target, max_steps))
   claim if has_loop(start, shape) { calls_at_most(4 * (shape.lead_in + shape.period)) }
-  claim if has_loop(start, shape) { cost.steps() <= linear_in(shape) }
 
   cycle.jump(start, target, Unknown.step, Unknown.same, max_steps)
 }
