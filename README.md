@@ -33,20 +33,24 @@ demo/main.stet measures two small random number generators, and fast-forwards th
 
 - **A state** can be of any type that can be copied, and `start` is at step 0.
 - **`step`** and **`same`** have to be pure. `step` is handed its own state, so it can change a large one in place and return it.
-- **`same`** has to be an equivalence, and states that it calls the same have to step to states that it calls the same. Nothing checks that. `==` is usually right, but it fails for a NaN, and for a step that depends on a Map's order or tells 0.0 from -0.0. `same` may ignore a part that doesn't affect the rest, such as a generation counter, but a jump then doesn't bring that part up to date.
-- **`max_steps`** is an optional last argument of each call, and limits how often `step` is called. If that isn't enough, the call fails with `GaveUp`, which says nothing about whether there's a loop. Without it, `find` keeps going on a sequence that never loops.
+- **`same`** has to be an equivalence, and states that it calls the same have to step to states that it calls the same. Nothing checks that. `==` is usually right, but it fails for a NaN, and for a step that depends on a Map's order or tells 0.0 from -0.0. For floats, compare their `bits()`. `same` may ignore a part that doesn't affect the rest, such as a generation counter, but a jump then doesn't bring that part up to date.
+- **`max_steps`** is an optional last argument of each call, and limits how often `step` is called. Allow 4 × (lead-in + period). If the limit isn't enough, the call fails with `GaveUp`, which says nothing about whether there's a loop. With no limit and no loop, `find` keeps going, and a jump has to take every step to its `target`.
 
 ## What's proved
-These are proved for Int states with any `step` and `same` at all, as long as those return. The first three also need `same` to keep to the rule above, and nothing more. With `==` on Ints, they're also proved with no condition on `step`.
+The proofs are for Int states, and for any `step` and `same` that always return.
 
+If `same` keeps to the rule above, as `==` on Ints does for every `step`:
 - From the lead-in on, every state comes back after one period. No state comes back sooner, and none before the lead-in ever does.
-- A jump's state is the same, by `same`, as the one that stepping gets to.
+- A jump lands where stepping does, in every part of the state that `same` compares.
 - If there's a loop, each call makes at most 4 × (lead-in + period) calls of `step`, and at most that many of `same`. It doesn't give up if `max_steps` is at least that.
-- Neither `step` nor `same` is called more than `max_steps` times. A jump calls neither more than `target` times, and doesn't give up if `max_steps` is at least `target`.
-- With no `max_steps`, a call only gives up at a limit of the largest Int, so `jump` never does.
-- Given a `target` and a `max_steps` that aren't negative, no call panics, and every call ends.
 
-The proofs stop at Int states. The code is generic, so it can't treat other types differently, but whether your `same` keeps to the rule is up to you, and a larger state costs more to copy. `jump_big`'s proofs rely on `big`'s own claims about its arithmetic. Running out of memory isn't covered.
+Whatever `same` does:
+- Neither `step` nor `same` is called more than `max_steps` times. A jump calls neither more than `target` times, and doesn't give up if `max_steps` is at least `target`.
+- With no `max_steps`, the limit is the largest Int, so `jump` never gives up.
+- No call panics, unless `target` or `max_steps` is negative.
+- Every call ends, but perhaps only at its limit. The largest Int takes centuries to reach, so set `max_steps` if there may be no loop.
+
+Other types of state go through the same generic code, but whether your `same` keeps to the rule is up to you, and a larger state costs more to copy. `jump_big`'s proofs rely on `big`'s own claims about its arithmetic. Running out of memory isn't covered.
 
 ## What's only tested
 - A call holds at most three states besides `start`, counting the one that `step` is building. That's tested with large states under a memory limit. The compiler also checks that `find` and `jump` allocate nothing when the states are bytes.
