@@ -1,17 +1,21 @@
 # Notes
 
 ## Open questions
-- SPEC.md doesn't say what the step limit counts. Here it counts every call of the step function, and not how far along the sequence the search has looked, so that it's a firm limit on the work.
-- SPEC.md doesn't say how loose the equality test may be. Here it may ignore part of a state, as long as it's an equivalence and equal states step to equal states. A jump is then only right in the parts that the test looks at.
-- SPEC.md says that the lead-in plus the period bounds a jump, however far it goes. That's true of the steps, but `jump_big` also has to divide its target by the period, which takes time and memory in proportion to the target's digits.
+None.
 
 ## Rules that must always hold
 1. The lead-in and the period that I'm given describe my sequence, and no smaller ones do.
-2. A jump gives me the same state as stepping there one at a time.
-3. Only a few states are held at once, however long the sequence is.
-4. Finding a loop takes time proportional to the lead-in plus the period, and so does a jump, however far it goes.
+2. A jump gives me the same state as stepping there one at a time, in every part that my equality test compares. The test may ignore other parts.
+3. Only a few states are held at once, however long the sequence is. Counters don't make a call hold more, or copy a state for each step.
+4. Finding a loop takes time proportional to the lead-in plus the period, and so does a jump, which may also take time in proportion to its target's digits. Time and memory may grow with the number of counters, but a jump never takes time for each lap that it skips.
 5. My step limit is never exceeded, and running into it is never passed off as an answer.
+6. Each reading that a jump gives me is exactly what I'd read after stepping there one at a time, however large it is.
+7. From the lead-in on, every lap changes each counter by exactly the gain that I'm given.
+8. Counters change neither the state, the lead-in and the period that I get, nor how many steps are taken.
+
+Rules 6 and 7 rest on my promise that two states that test as equal gain the same amount in their next step. Nothing checks it.
 
 ## Other rules
-- `find` gives up if it runs out of steps while it's measuring the lead-in, even though it has seen the loop by then. It returns no partial answer.
-- With no `max_steps`, the limit is the largest Int.
+- The limit counts every call of the step function, and is optional. With no `max_steps`, it's the largest Int.
+- Giving up returns no partial answer: no readings, and no period, even if the loop had been seen by then.
+- The package has no equality test of its own for floats or Maps. README.md's warning about `==` on those is enough.
