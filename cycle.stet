@@ -20,6 +20,15 @@ pub type Period = Int where it >= 1
 // `period` states forever.
 pub data Cycle { lead_in: Count, period: Period }
 
+// Reads a number from a state. States that `same` calls the same have to gain the same amount in
+// their next step. A list can't hold a closure, so this is a named function, or a call such as
+// `score(_, player)`.
+pub type Counter<T> = fn(T) -> Int
+
+// `gains` has what each counter gains in one lap of the loop. That's the difference between two
+// Ints, which always fits in an i128.
+pub data CycleWithGains { lead_in: Count, period: Period, gains: List<i128> }
+
 // The answer needed more than `max_steps` calls of `step`. The sequence may still have a loop.
 pub data GaveUp { max_steps: Count }
 
@@ -104,6 +113,34 @@ pub fn find<T: Copy>(
 
   claim if is_lawful(step, same) and is_enough(max_steps, start, step, same) { succeeds }
 
+  find_loop(start, step, same, max_steps, (_, _) => ()).shape
+}
+
+// The same as `find`, with the same calls of `step`, but it also returns each counter's gain.
+pub fn find_with_counters<T: Copy>(
+  start: T,
+  step: pure fn(take T) -> T,
+  same: pure fn(T, T) -> Bool,
+  counters: [Counter<T>],
+  max_steps: Count = no_limit,
+) -> CycleWithGains fails GaveUp {
+  Loop { shape, measured: gains } = find_loop(start, step, same, max_steps, (before, after) => {
+    counters.map(counter => i128(counter(after)) - counter(before))
+  })
+
+  CycleWithGains { lead_in: shape.lead_in, period: shape.period, gains }
+}
+
+type Loop<Measure> { shape: Cycle, measured: Measure }
+
+// Finds the loop, and calls `measure` with the states before and after its first lap.
+fn find_loop<T: Copy, Measure: Owned>(
+  start: T,
+  step: pure fn(take T) -> T,
+  same: pure fn(T, T) -> Bool,
+  max_steps: Count,
+  measure: pure fn(T, T) -> Measure,
+) -> Loop<Measure> fails GaveUp {
   Hare { at, period: found, .. } = search(start, max_steps, step, same)
   period = found else fail GaveUp { max_steps }
   if period > max_steps - at { fail GaveUp { max_steps } }
@@ -129,7 +166,7 @@ pub fn find<T: Copy>(
     keeps_coming_back(start, lead_in, period, later, step, same)
   }
 
-  Cycle { lead_in, period }
+  Loop { shape: Cycle { lead_in, period }, measured: measure(behind, ahead) }
 }
 
 // Returns the state at step number `target`. It calls `step` at most 4 * (lead_in + period) times,

@@ -334,3 +334,200 @@ test "a step that works in place isn't given a new copy of the state for each ca
     }) <= most_copies
   }
 }
+
+fn same_angle(a: Dial, b: Dial) -> Bool { a.angle == b.angle }
+fn age(dial: Dial) -> Int { dial.age }
+
+const new_dial = Dial { angle: 0, age: 0 }
+
+test "a dial that counts its turns gains four in a lap" {
+  expect find_with_counters(new_dial, dial => dial.turned(), same_angle, [age])
+    == CycleWithGains { lead_in: 0, period: 4, gains: [4] }
+}
+
+// A number that loops, and a total that doesn't.
+type Tally { number: Int, total: Int }
+
+fn same_number(a: Tally, b: Tally) -> Bool { a.number == b.number }
+fn total(tally: Tally) -> Int { tally.total }
+
+// Adds the number to the total, and moves on to the next number.
+fn Tally.then(self, next: Int) -> Tally { Tally { number: next, total: @total + @number } }
+
+fn doubled(tally: Tally) -> Tally { tally.then(tally.number * 2 % 100) }
+
+const from_zero = Tally { number: 0, total: 0 }
+const from_one = Tally { number: 1, total: 0 }
+
+test "what's gained in the lead-in is no part of a lap's gain" {
+  expect find_with_counters(from_one, doubled, same_number, [total])
+    == CycleWithGains { lead_in: 2, period: 20, gains: [1000] }
+}
+
+// The number is the token's square, and the total is its balance.
+const new_token = Tally { number: 0, total: 100 }
+
+fn moved(token: Tally) -> Tally {
+  (square, change) = [(1, 50), (2, -7), (3, 5), (4, -9), (2, 1)][token.number]
+  Tally { number: square, total: token.total + change }
+}
+
+test "a gain can be negative" {
+  expect find_with_counters(new_token, moved, same_number, [total])
+    == CycleWithGains { lead_in: 2, period: 3, gains: [-3] }
+}
+
+// The live cells of a Game of Life on a board with no edges.
+type Cells = Set<(Int, Int)>
+
+fn glider() -> Cells { Set.of([(1, 0), (2, 1), (0, 2), (1, 2), (2, 2)]) }
+
+fn next_generation(cells: Cells) -> Cells {
+  var neighbors = Map<(Int, Int), Int>()
+  for (x, y) in cells {
+    for dx in -1..=1 {
+      for dy in -1..=1 {
+        if dx != 0 or dy != 0 { neighbors.increment((x + dx, y + dy)) }
+      }
+    }
+  }
+
+  var next = Cells()
+  for cell, count in neighbors {
+    if count == 3 or (count == 2 and cells.has(cell)) { next.add(cell) }
+  }
+
+  next
+}
+
+fn least_x(cells: Cells) -> Int {
+  cells.map(cell => cell.0).min() else panic("a glider lives on")
+}
+
+fn least_y(cells: Cells) -> Int {
+  cells.map(cell => cell.1).min() else panic("a glider lives on")
+}
+
+fn population(cells: Cells) -> Int { cells.size }
+
+fn is_shift(a: Cells, b: Cells) -> Bool {
+  (dx, dy) = (least_x(b) - least_x(a), least_y(b) - least_y(a))
+  Set.of(a.map(((x, y)) => (x + dx, y + dy))) == b
+}
+
+test "a glider gains one cell each way in a lap, and doesn't grow" {
+  expect find_with_counters(glider(), next_generation, is_shift, [least_x, least_y, population])
+    == CycleWithGains { lead_in: 0, period: 4, gains: [1, 1, 0] }
+}
+
+// The number is 1 when the switch is on.
+fn flipped(switch: Tally) -> Tally {
+  Tally { number: 1 - switch.number, total: switch.total + (1 << 40) }
+}
+
+fn extreme(switch: Tally) -> Int {
+  if switch.number == 0 { Int.min_value() } else { Int.max_value() }
+}
+
+test "a step can take a counter from the smallest Int to the largest" {
+  expect find_with_counters(from_zero, flipped, same_number, [extreme, total])
+    == CycleWithGains { lead_in: 0, period: 2, gains: [0, 1 << 41] }
+}
+
+// Steps 0 and 1 are as far apart as Ints can be. No later step is needed to see the loop.
+fn rising(dial: Dial) -> Int { [Int.min_value(), Int.max_value()][dial.age] }
+fn falling(dial: Dial) -> Int { [Int.max_value(), Int.min_value()][dial.age] }
+
+const widest_gain: i128 = (i128(1) << 64) - 1
+
+test "a gain needn't fit in an Int" {
+  expect find_with_counters(new_dial, dial => dial.turned(), (_, _) => true, [rising, falling])
+    == CycleWithGains { lead_in: 0, period: 1, gains: [widest_gain, -widest_gain] }
+}
+
+fn tripled(number: Int) -> Int { 3 * number }
+
+test "a limit ends a search with counters that never loops" {
+  expect find_with_counters(0, n => n + 1, equal, [tripled], max_steps: 1000) fails GaveUp {
+    max_steps: 1000,
+  }
+}
+
+// Any number of scores, each of which gains what it likes at each of the 32 states.
+type Score { start: i32, gains: [i32; 32] }
+type Game { at: State, scores: List<Int> }
+
+fn Game.new(at: State, scores: [Score]) -> Game {
+  Game { at, scores: scores.map(score => Int(score.start)) }
+}
+
+fn played(take game: Game, next: Successors, scores: [Score]) -> Game {
+  for index, score in scores { game.scores[index] += score.gains[game.at] }
+  game.at = next[game.at]
+  game
+}
+
+fn same_place(a: Game, b: Game) -> Bool { a.at == b.at }
+fn place(game: Game) -> Int { game.at }
+fn score(game: Game, index: Int) -> Int { game.scores[index] }
+
+// The last one reads the part that `same_place` compares.
+fn counters_for(scores: [Score]) -> List<Counter<Game>> {
+  var counters = List<Counter<Game>>()
+  for index in 0..scores.size { counters.push(score(_, index)) }
+  counters.push(place)
+  counters
+}
+
+test "every lap from the lead-in on changes each counter by its gain" (
+  at: State,
+  next: Successors,
+  scores: List<Score>,
+  later: u8,
+) {
+  (start, counters) = (Game.new(at, scores), counters_for(scores))
+  found = find_with_counters(start, game => played(game, next, scores), same_place, counters)
+  expect Cycle { lead_in: found.lead_in, period: found.period }
+    == find_by_remembering(at, n => next[n])
+
+  before = walk(start, found.lead_in + later, game => played(game, next, scores))
+  after = walk(before, found.period, game => played(game, next, scores))
+  expect found.gains == counters.map(counter => i128(counter(after) - counter(before)))
+}
+
+// The answer, or none for giving up, and how often `Counted.next` was called for it.
+fn outcome<T: Owned>(answer: fn() -> T fails GaveUp) -> (T?, Int) {
+  calls_before = Counted.next.calls.size
+  answered: T? = answer() catch _ { none }
+  (answered, Counted.next.calls.size - calls_before)
+}
+
+fn counted(shape: Cycle, tally: Tally) -> Tally { tally.then(Counted.next(shape, tally.number)) }
+
+test "counters change neither the loop that's found, nor the steps that it takes" {
+  shape = Cycle { lead_in: each(0, 1, 4, 7), period: each(1, 2, 5, 9) }
+  for limit in 0..=4 * (shape.lead_in + shape.period) {
+    plain = outcome(() => find(from_zero, tally => counted(shape, tally), same_number, limit))
+    expect plain == outcome(() => {
+      found =
+        find_with_counters(from_zero, tally => counted(shape, tally), same_number, [total], limit)
+      Cycle { lead_in: found.lead_in, period: found.period }
+    })
+  }
+}
+
+test "finding the loop of the doubled numbers gives up at the same limits with a counter" {
+  limit = each(0..=100)
+  if outcome(() => find(from_one, doubled, same_number, limit)).0 is none {
+    expect find_with_counters(from_one, doubled, same_number, [total], limit) fails GaveUp {
+      max_steps: limit,
+    }
+  } else {
+    expect find_with_counters(from_one, doubled, same_number, [total], limit).gains == [1000]
+  }
+}
+
+test "a call needn't have any counters" {
+  expect find_with_counters(from_one, doubled, same_number, [])
+    == CycleWithGains { lead_in: 2, period: 20, gains: [] }
+}
