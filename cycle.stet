@@ -10,7 +10,7 @@ pub module
 
 part proofs/cycle
 
-import big { Nat }
+import big { Integer, Nat }
 
 // A number of steps.
 pub type Count = Int where it >= 0
@@ -28,6 +28,10 @@ pub type Counter<T> = fn(T) -> Int
 // `gains` has what each counter gains in one lap of the loop. That's the difference between two
 // Ints, which always fits in an i128.
 pub data CycleWithGains { lead_in: Count, period: Period, gains: List<i128> }
+
+// Where a jump with counters ends. A count that's kept inside `state` misses the laps that were
+// skipped, but `readings` don't.
+pub data Landing<T> { state: T, readings: List<Integer> }
 
 // The answer needed more than `max_steps` calls of `step`. The sequence may still have a loop.
 pub data GaveUp { max_steps: Count }
@@ -113,7 +117,7 @@ pub fn find<T: Copy>(
 
   claim if is_lawful(step, same) and is_enough(max_steps, start, step, same) { succeeds }
 
-  find_loop(start, step, same, max_steps, (_, _) => ()).shape
+  find_loop(start, step, same, max_steps, measure_nothing).shape
 }
 
 // The same as `find`, with the same calls of `step`, but it also returns each counter's gain.
@@ -141,8 +145,8 @@ fn find_loop<T: Copy, Measure: Owned>(
   max_steps: Count,
   measure: pure fn(T, T) -> Measure,
 ) -> Loop<Measure> fails GaveUp {
-  Hare { at, period: found, .. } = search(start, max_steps, step, same)
-  period = found else fail GaveUp { max_steps }
+  Hare { at, lap, .. } = search(start, max_steps, step, same, measure_nothing)
+  period = lap?.period else fail GaveUp { max_steps }
   if period > max_steps - at { fail GaveUp { max_steps } }
 
   // Two states that are a period apart are first the same where the loop begins.
@@ -183,15 +187,15 @@ pub fn jump<T: Copy>(
   claim if target <= max_steps { succeeds }
   claim if is_lawful(step, same) and is_enough(max_steps, start, step, same) { succeeds }
 
-  Hare { state, at, period } = search(start, min(target, max_steps), step, same)
+  Hare { state, at, lap } = search(start, min(target, max_steps), step, same, measure_nothing)
 
   // Whole laps of the loop change nothing.
-  steps_left = if period is some(lap) { (target - at) % lap } else { target - at }
+  steps_left = if lap?.period is some(period) { (target - at) % period } else { target - at }
   proof {
     steps_add_up(start, at, steps_left, step)
-    if is_lawful(step, same) and period is some(lap) {
-      keeps_coming_back(start, at - lap, lap, at, step, same)
-      laps_change_nothing(start, at, lap, target - at, step, same)
+    if is_lawful(step, same) and lap?.period is some(period) {
+      keeps_coming_back(start, at - period, period, at, step, same)
+      laps_change_nothing(start, at, period, target - at, step, same)
     }
   }
 
@@ -217,14 +221,14 @@ pub fn jump_big<T: Copy>(
   if to_count(target) is some(near) { return jump(start, near, step, same, max_steps) }
 
   // The target is beyond any limit, so only a loop can lead to it.
-  Hare { state, at, period } = search(start, max_steps, step, same)
-  lap = period else fail GaveUp { max_steps }
-  steps_left = distance_mod(at, target, lap)
+  Hare { state, at, lap } = search(start, max_steps, step, same, measure_nothing)
+  period = lap?.period else fail GaveUp { max_steps }
+  Distance { steps_left, .. } = distance_in_laps(at, target, period)
   proof {
     steps_add_up(start, at, steps_left, step)
     if is_lawful(step, same) {
-      keeps_coming_back(start, at - lap, lap, at, step, same)
-      laps_change_nothing(start, at, lap, target.value() - at, step, same)
+      keeps_coming_back(start, at - period, period, at, step, same)
+      laps_change_nothing(start, at, period, target.value() - at, step, same)
     }
   }
 
@@ -232,41 +236,91 @@ pub fn jump_big<T: Copy>(
   advance(state, steps_left, step)
 }
 
+// The same as `jump_big`, with the same calls of `step`, but it also returns what each counter
+// would read after stepping all the way.
+pub fn jump_with_counters<T: Copy>(
+  start: T,
+  target: Nat,
+  step: pure fn(take T) -> T,
+  same: pure fn(T, T) -> Bool,
+  counters: [Counter<T>],
+  max_steps: Count = no_limit,
+) -> Landing<T> fails GaveUp {
+  near = to_count(target)
+  last = min(near else max_steps, max_steps)
+  Hare { state, at, lap } = search(start, last, step, same, (before, after) => {
+    counters.map(counter => Change { before: counter(before), after: counter(after) })
+  })
+
+  Lap { period, measured: changes } = lap else {
+    if near != at { fail GaveUp { max_steps } }
+    readings = counters.map(counter => Integer.from_int(counter(state)))
+    return Landing { state, readings }
+  }
+
+  Distance { laps, steps_left } = distance_in_laps(at, target, period)
+  if steps_left > max_steps - at { fail GaveUp { max_steps } }
+  landed = advance(state, steps_left, step)
+
+  // Every lap that was skipped would have changed a counter as much as the one that was run.
+  var readings = List<Integer>()
+  for index, counter in counters {
+    readings.push(changes[index].times(laps).add_int(counter(landed)))
+  }
+
+  Landing { state: landed, readings }
+}
+
+// A counter's readings at the two ends of a lap.
+type Change { before: Int, after: Int }
+
+// The difference may not fit in an Int, and `Integer.mul`'s recursion can't be proved not to panic.
+fn Change.times(self, laps: Integer) -> Integer { laps.mul_int(@after).sub(laps.mul_int(@before)) }
+
 fn to_count(number: Nat) -> Count? { Count.of(try number.to_u64()) }
 
-fn distance_mod(at: Count, target: Nat, period: Period) -> Count {
+type Distance { laps: Integer, steps_left: Count }
+
+fn distance_in_laps(at: Count, target: Nat, period: Period) -> Distance {
   proved require at <= target.value()
-  claim result == (target.value() - at) % period
+  claim result.laps.value() == (target.value() - at) / period
+  claim result.steps_left == (target.value() - at) % period
 
   distance = target.checked_sub(Nat.from_u64(u64(at))) else panic("the target is still ahead")
 
   // `div_rem` is no faster for so small a divisor, and its recursion can't be proved not to panic.
   division = distance.long_div_rem(Nat.from_u64(u64(period))) else panic("a period isn't 0")
-  to_count(division.remainder) else panic("a remainder is less than the period")
+  steps_left = to_count(division.remainder) else panic("a remainder is less than the period")
+  Distance { laps: division.quotient.to_integer(), steps_left }
 }
 
-// Where a search stopped. It has a period if it had come round to an earlier state.
-type Hare<T> { state: T, at: Count, period: Period? }
+// Where a search stopped. It has a lap if it had come round to an earlier state.
+type Hare<T, Measure> { state: T, at: Count, lap: Lap<Measure>? }
+type Lap<Measure> { period: Period, measured: Measure }
+
+fn measure_nothing<T>(_before: T, _after: T) {}
 
 // Runs the hare until it has been round the loop, or has reached the step `last`.
 //
 // The tortoise waits at steps 0, 1, 3, 7 and so on, while the hare runs on to the next of those.
 // Once the tortoise is in the loop and waits long enough, the hare comes round to it in one period.
-fn search<T: Copy>(
+// `measure` is then called with both, so that the tortoise's state needn't outlive the search.
+fn search<T: Copy, Measure: Owned>(
   start: T,
   last: Count,
   step: pure fn(take T) -> T,
   same: pure fn(T, T) -> Bool,
-) -> Hare<T> {
+  measure: pure fn(T, T) -> Measure,
+) -> Hare<T, Measure> {
   claim identical(result.state, state_at(start, result.at, step))
-  claim result.at <= last and (result.period is not none or result.at == last)
-  claim if result.period is some(period) {
+  claim result.at <= last and (result.lap is not none or result.at == last)
+  claim if result.lap?.period is some(period) {
     period <= result.at and comes_back(start, result.at - period, period, step, same)
   }
 
   claim every shape: Cycle {
     if is_lawful(step, same) and comes_back(start, shape.lead_in, shape.period, step, same) {
-      if result.period is some(period) {
+      if result.lap?.period is some(period) {
         result.at <= latest_meeting(shape)
           and period <= shape.period
           and comes_back(start, shape.lead_in, period, step, same)
@@ -308,13 +362,14 @@ fn search<T: Copy>(
     gap = hare_at - tortoise_at
     if same(tortoise, hare) {
       proof if is_lawful(step, same) { first_gap_is_least(start, tortoise_at, gap, step, same) }
-      return Hare { state: hare, at: hare_at, period: gap }
+      lap = Lap { period: gap, measured: measure(tortoise, hare) }
+      return Hare { state: hare, at: hare_at, lap }
     }
 
     if gap > tortoise_at { (tortoise, tortoise_at) = (hare, hare_at) }
   }
 
-  Hare { state: hare, at: hare_at, period: none }
+  Hare { state: hare, at: hare_at, lap: none }
 }
 
 fn advance<T: Copy>(take start: T, steps: Count, step: pure fn(take T) -> T) -> T {

@@ -1,4 +1,4 @@
-import big { Nat }
+import big { Integer, Nat }
 import sim
 import tasks
 
@@ -354,6 +354,7 @@ fn total(tally: Tally) -> Int { tally.total }
 // Adds the number to the total, and moves on to the next number.
 fn Tally.then(self, next: Int) -> Tally { Tally { number: next, total: @total + @number } }
 
+fn summed(shape: Cycle, tally: Tally) -> Tally { tally.then(next_in(shape, tally.number)) }
 fn doubled(tally: Tally) -> Tally { tally.then(tally.number * 2 % 100) }
 
 const from_zero = Tally { number: 0, total: 0 }
@@ -530,4 +531,159 @@ test "finding the loop of the doubled numbers gives up at the same limits with a
 test "a call needn't have any counters" {
   expect find_with_counters(from_one, doubled, same_number, [])
     == CycleWithGains { lead_in: 2, period: 20, gains: [] }
+}
+
+fn nat(number: Count) -> Nat { Nat.from_u64(u64(number)) }
+
+fn Landing.decimals(self) -> List<Text> { @readings.map(reading => reading.decimal()) }
+
+test "a jump brings a dial's count up to date, though not the one inside the state" {
+  landing = jump_with_counters(new_dial, nat(1_000_003), dial => dial.turned(), same_angle, [age])
+  expect landing.state == Dial { angle: 270, age: 7 }
+  expect landing.decimals() == ["1000003"]
+}
+
+test "a jump adds up the lead-in, the whole laps and the steps that are left" {
+  near = jump_with_counters(from_one, nat(1_000_000_000_007), doubled, same_number, [total])
+  expect near.state.number == 28 and near.decimals() == ["50000000000127"]
+
+  far = jump_with_counters(from_one, power(10, 30), doubled, same_number, [total])
+  expect far.state.number == 76
+  expect far.readings == [power(10, 31).to_integer().mul_int(5).sub_int(125)]
+}
+
+test "a jump to step 0 gives the start's own readings, and takes no step" {
+  landing = jump_with_counters(new_token, nat(0), moved, same_number, [total], max_steps: 0)
+  expect landing.state == new_token and landing.decimals() == ["100"]
+}
+
+test "a reading can fall below 0" {
+  for (target, balance) in [(1, 150), (2, 143), (5, 140), (1000, -857)] {
+    landing = jump_with_counters(new_token, nat(target), moved, same_number, [total])
+    expect landing.readings == [Integer.from_int(balance)]
+  }
+
+  far = jump_with_counters(new_token, power(10, 30), moved, same_number, [total])
+  expect far.state.number == 4
+  expect far.readings == [Integer.from_int(143).sub(power(10, 30).to_integer())]
+}
+
+test "a jump follows a glider across a board with no edges" {
+  counters: List<Counter<Cells>> = [least_x, least_y, population]
+  landing = jump_with_counters(glider(), nat(10.pow(18) + 1), next_generation, is_shift, counters)
+  expect landing.decimals() == ["250000000000000000", "250000000000000001", "5"]
+}
+
+test "readings are exact on both sides of the largest Int" {
+  on = jump_with_counters(from_zero, nat(Int.max_value()), flipped, same_number, [extreme, total])
+  expect on.readings
+    == [Integer.from_int(Int.max_value()), Integer.from_i128((i128(1) << 103) - (1 << 40))]
+
+  off = jump_with_counters(from_zero, power(2, 63), flipped, same_number, [extreme, total])
+  expect off.readings == [Integer.from_int(Int.min_value()), Integer.from_i128(i128(1) << 103)]
+}
+
+test "a jump can skip laps whose gain doesn't fit in an Int" {
+  target = power(10, 30)
+  landing =
+    jump_with_counters(new_dial, target, dial => dial.turned(), (_, _) => true, [rising, falling])
+  gained = target.to_integer().mul(Integer.from_i128(widest_gain))
+  expect landing.readings
+    == [gained.add_int(Int.min_value()), gained.neg().add_int(Int.max_value())]
+}
+
+test "a jump with counters doesn't need a loop, but then it needs every step" {
+  landing = jump_with_counters(0, nat(1000), n => n + 1, equal, [tripled], max_steps: 1000)
+  expect landing.state == 1000 and landing.decimals() == ["3000"]
+
+  for target in [nat(1000), power(10, 30)] {
+    expect jump_with_counters(
+      0,
+      target,
+      n => n + 1,
+      equal,
+      [tripled],
+      max_steps: 999,
+    ) fails GaveUp { max_steps: 999 }
+  }
+}
+
+test "a jump with counters takes no step beyond its last, which here would overflow" {
+  expect jump_with_counters(1, nat(62), n => n * 2, equal, []).state == 1 << 62
+}
+
+test "a jump's readings are the ones that stepping gets to" (
+  at: State,
+  next: Successors,
+  scores: List<Score>,
+  target: u8,
+) {
+  (start, counters) = (Game.new(at, scores), counters_for(scores))
+  landing =
+    jump_with_counters(start, nat(target), game => played(game, next, scores), same_place, counters)
+  walked = walk(start, target, game => played(game, next, scores))
+  expect landing.state.at == walked.at
+  expect landing.readings == counters.map(counter => Integer.from_int(counter(walked)))
+}
+
+test "every short jump reads what stepping does" {
+  for lead_in in 0..=9 {
+    for period in 1..=9 {
+      shape = Cycle { lead_in, period }
+      var walked = from_zero
+      for target in 0..60 {
+        landing = jump_with_counters(
+          from_zero,
+          nat(target),
+          tally => summed(shape, tally),
+          same_number,
+          [total],
+        )
+        expect landing.readings == [Integer.from_int(walked.total)]
+        walked = summed(shape, walked)
+      }
+    }
+  }
+}
+
+// The whole state is compared, with its stale total.
+test "counters change neither the state that a jump gives, nor the steps that it takes" {
+  shape = Cycle { lead_in: each(0, 1, 4, 7), period: each(1, 2, 5, 9) }
+  near = [0, 1, 6, 7, 8, 20, 1001, Int.max_value()].map(target => nat(target))
+  for target in near + [power(2, 63), power(10, 30)] {
+    for limit in 0..=4 * (shape.lead_in + shape.period) {
+      plain = outcome(
+        () => jump_big(from_zero, target, tally => counted(shape, tally), same_number, limit)
+      )
+      expect plain == outcome(() => {
+        jump_with_counters(
+          from_zero,
+          target,
+          tally => counted(shape, tally),
+          same_number,
+          [total],
+          limit,
+        ).state
+      })
+    }
+  }
+}
+
+test "a jump over the doubled numbers gives up at the same limits with a counter" {
+  limit = each(0..=100)
+  for target in [nat(0), nat(1), nat(21), nat(22), nat(60), power(10, 30)] {
+    if outcome(() => jump_big(from_one, target, doubled, same_number, limit)).0 is none {
+      expect jump_with_counters(
+        from_one,
+        target,
+        doubled,
+        same_number,
+        [total],
+        limit,
+      ) fails GaveUp { max_steps: limit }
+    } else {
+      expect jump_with_counters(from_one, target, doubled, same_number, [total], limit)
+        == jump_with_counters(from_one, target, doubled, same_number, [total])
+    }
+  }
 }
