@@ -687,3 +687,89 @@ test "a jump over the doubled numbers gives up at the same limits with a counter
     }
   }
 }
+
+test "counters cope with a long lead-in and a long loop" {
+  shape = Cycle { lead_in: 1_000_000, period: 1_000_000 }
+  expect find_with_counters(from_zero, tally => summed(shape, tally), same_number, [total])
+    == CycleWithGains { lead_in: 1_000_000, period: 1_000_000, gains: [1_499_999_500_000] }
+
+  target = nat(10.pow(18) + 5)
+  landing =
+    jump_with_counters(from_zero, target, tally => summed(shape, tally), same_number, [total])
+  expect landing.state.number == 1_000_005
+  expect landing.decimals() == ["1499999499999000005000010"]
+}
+
+// This would run out of time if the work grew with the square of the digits.
+test "a jump with counters copes with a step number of 64 million bits" {
+  target = nat(1).shl(64_000_000).add(nat(3))
+  landing = jump_with_counters(new_dial, target, dial => dial.turned(), same_angle, [age])
+  is_exact = landing.readings == [target.to_integer()]
+  expect landing.state.angle == 270 and is_exact
+}
+
+fn scaled_age(dial: Dial, scale: Int) -> Int { scale * dial.age }
+
+test "a call can have very many counters, and keeps their order" {
+  scales = List.filled_by(50_000, index => 25_000 - index)
+  counters = scales.map(scale => scaled_age(_, scale))
+  found = find_with_counters(new_dial, dial => dial.turned(), same_angle, counters)
+  expect found.gains == scales.map(scale => i128(4 * scale))
+
+  landing =
+    jump_with_counters(new_dial, nat(1_000_003), dial => dial.turned(), same_angle, counters)
+  expect landing.readings == scales.map(scale => Integer.from_int(1_000_003 * scale))
+}
+
+fn length(word: Str) -> Int { word.size }
+
+test "a counter can read a state that's a borrow" {
+  word = Text("abcde")
+  expect find_with_counters(word[..], without_first, equal, [length]).gains == [0]
+
+  near = jump_with_counters(word[..], nat(2), without_first, equal, [length])
+  expect near.state == "cde" and near.decimals() == ["3"]
+
+  far = jump_with_counters(word[..], power(10, 100), without_first, equal, [length])
+  expect far.state == "" and far.decimals() == ["0"]
+}
+
+fn position(state: List<u8>) -> Int { state.be16(0) else panic("a state is longer than two bytes") }
+
+test "counters need no room for a fourth large state" {
+  shape = Cycle { lead_in: 200, period: 300 }
+  start = List.filled(state_size, u8(0))
+  tasks.isolated(limits: tasks.Limits { memory: 4 * state_size - 1 }, () => {
+    expect find_with_counters(start, state => next_large(shape, state), equal, [position]).gains
+      == [0]
+
+    // The first is reached before the loop is seen.
+    for target in [nat(400), nat(1_000_000), power(10, 100)] {
+      landing =
+        jump_with_counters(start, target, state => next_large(shape, state), equal, [position])
+      expect landing.decimals() == ["400"]
+    }
+  })
+}
+
+test "counters cost no copy of the state" {
+  shape = Cycle { lead_in: each(0, 1024, 2000), period: each(1, 300, 1025) }
+  start = List.filled(state_size, u8(0))
+  counters: List<Counter<List<u8>>> = [position, position]
+
+  plain_find =
+    copies_made_by(() => { _ = find(start, state => next_in_place(shape, state), equal) })
+  expect plain_find == copies_made_by(() => {
+    _ = find_with_counters(start, state => next_in_place(shape, state), equal, counters)
+  })
+
+  for target in [nat(0), nat(1000), nat(10_000), power(10, 100)] {
+    plain_jump = copies_made_by(() => {
+      _ = jump_big(start, target, state => next_in_place(shape, state), equal)
+    })
+
+    expect plain_jump == copies_made_by(() => {
+      _ = jump_with_counters(start, target, state => next_in_place(shape, state), equal, counters)
+    })
+  }
+}
