@@ -91,6 +91,57 @@ pub spec fn is_enough<T>(
   }
 }
 
+// What a counter gains in the step that follows step `at`.
+pub spec fn gain_at<T>(start: T, at: Int, step: fn(take T) -> T, counter: Counter<T>) -> Int {
+  counter(state_at(start, at + 1, step)) - counter(state_at(start, at, step))
+}
+
+// What the package asks of a counter, for the first `steps` steps. It can't be asked for all of
+// them, since an Int that gains in every lap has to overflow in the end.
+pub spec fn gains_alike<T>(
+  start: T,
+  steps: Int,
+  step: fn(take T) -> T,
+  same: fn(T, T) -> Bool,
+  counter: Counter<T>,
+) -> Bool {
+  every a in 0..steps {
+    every b in 0..steps {
+      if same(state_at(start, a, step), state_at(start, b, step)) {
+        gain_at(start, a, step, counter) == gain_at(start, b, step, counter)
+      }
+    }
+  }
+}
+
+// The first step, from `from` on, whose state is the same as the one at step `at`.
+pub spec fn first_seen<T>(
+  start: T,
+  from: Int,
+  at: Int,
+  step: fn(take T) -> T,
+  same: fn(T, T) -> Bool,
+) -> Int {
+  decreases at - from
+
+  if from >= at or same(state_at(start, from, step), state_at(start, at, step)) { return from }
+  first_seen(start, from + 1, at, step, same)
+}
+
+// What a counter would read at step `at` if it had room to grow. This adds up every step, each of
+// which gains what it did when its state was first seen.
+pub spec fn reading_at<T>(
+  start: T,
+  at: Int,
+  step: fn(take T) -> T,
+  same: fn(T, T) -> Bool,
+  counter: Counter<T>,
+) -> Int {
+  if at <= 0 { return counter(start) }
+  gain = gain_at(start, first_seen(start, 0, at - 1, step, same), step, counter)
+  reading_at(start, at - 1, step, same, counter) + gain
+}
+
 // Returns the smallest lead-in and period that describe the sequence. It calls `step` at most
 // 4 * (lead_in + period) times, and fails if it would need more calls than `max_steps`.
 pub fn find<T: Copy>(
@@ -128,9 +179,37 @@ pub fn find_with_counters<T: Copy>(
   counters: [Counter<T>],
   max_steps: Count = no_limit,
 ) -> CycleWithGains fails GaveUp {
+  claim if succeeds { result.gains.size == counters.size }
+
+  // From the lead-in on, every lap changes each counter by its gain.
+  claim if succeeds and is_lawful(step, same) {
+    every index, counter in counters {
+      every at: Count {
+        if at >= result.lead_in and gains_alike(start, at + result.period, step, same, counter) {
+          counter(state_at(start, at + result.period, step))
+            == counter(state_at(start, at, step)) + result.gains[index]
+        }
+      }
+    }
+  }
+
   Loop { shape, measured: gains } = find_loop(start, step, same, max_steps, (before, after) => {
     counters.map(counter => i128(counter(after)) - counter(before))
   })
+
+  prove every counter in counters {
+    every at: Count {
+      if is_lawful(step, same)
+          and at >= shape.lead_in
+          and gains_alike(start, at + shape.period, step, same, counter) {
+        counter(state_at(start, at + shape.period, step)) - counter(state_at(start, at, step))
+          == counter(state_at(start, shape.lead_in + shape.period, step))
+            - counter(state_at(start, shape.lead_in, step))
+      }
+    }
+  } by {
+    laps_read_alike(start, shape.lead_in, shape.period, at, step, same, counter)
+  }
 
   CycleWithGains { lead_in: shape.lead_in, period: shape.period, gains }
 }
@@ -145,6 +224,12 @@ fn find_loop<T: Copy, Measure: Owned>(
   max_steps: Count,
   measure: pure fn(T, T) -> Measure,
 ) -> Loop<Measure> fails GaveUp {
+  claim if succeeds {
+    before = state_at(start, result.shape.lead_in, step)
+    after = state_at(start, result.shape.lead_in + result.shape.period, step)
+    same(before, after) and identical(result.measured, measure(before, after))
+  }
+
   Hare { at, lap, .. } = search(start, max_steps, step, same, measure_nothing)
   period = lap?.period else fail GaveUp { max_steps }
   if period > max_steps - at { fail GaveUp { max_steps } }
@@ -246,6 +331,28 @@ pub fn jump_with_counters<T: Copy>(
   counters: [Counter<T>],
   max_steps: Count = no_limit,
 ) -> Landing<T> fails GaveUp {
+  claim if succeeds { result.readings.size == counters.size }
+
+  // Each reading is the one that stepping gets to.
+  claim if succeeds and is_lawful(step, same) {
+    every index, counter in counters {
+      if gains_alike(start, target.value(), step, same, counter) {
+        result.readings[index].value() == counter(state_at(start, target.value(), step))
+      }
+    }
+  }
+
+  // If the counter would overflow on the way, it only has to last for the steps that a jump takes.
+  claim if succeeds and is_lawful(step, same) {
+    every index, counter in counters {
+      every steps: Count {
+        if is_enough(steps, start, step, same) and gains_alike(start, steps, step, same, counter) {
+          result.readings[index].value() == reading_at(start, target.value(), step, same, counter)
+        }
+      }
+    }
+  }
+
   near = to_count(target)
   last = min(near else max_steps, max_steps)
   Hare { state, at, lap } = search(start, last, step, same, (before, after) => {
@@ -254,6 +361,14 @@ pub fn jump_with_counters<T: Copy>(
 
   Lap { period, measured: changes } = lap else {
     if near != at { fail GaveUp { max_steps } }
+    prove every counter in counters {
+      if is_lawful(step, same) and gains_alike(start, at, step, same, counter) {
+        reading_at(start, at, step, same, counter) == counter(state)
+      }
+    } by {
+      reads_as_stepped(start, at, step, same, counter)
+    }
+
     readings = counters.map(counter => Integer.from_int(counter(state)))
     return Landing { state, readings }
   }
@@ -262,10 +377,44 @@ pub fn jump_with_counters<T: Copy>(
   if steps_left > max_steps - at { fail GaveUp { max_steps } }
   landed = advance(state, steps_left, step)
 
+  proof steps_add_up(start, at, steps_left, step)
+  prove target.value() == at + steps_left + laps.value() * period
+  prove changes.size == counters.size
+  prove every index, counter in counters {
+    changes[index].before == counter(state_at(start, at - period, step))
+      and changes[index].after == counter(state_at(start, at, step))
+  }
+
   // Every lap that was skipped would have changed a counter as much as the one that was run.
   var readings = List<Integer>()
   for index, counter in counters {
+    invariant readings.size == index
+    invariant every done in 0..index {
+      readings[done].value()
+        == laps.value() * (changes[done].after - changes[done].before) + counters[done](landed)
+    }
+
     readings.push(changes[index].times(laps).add_int(counter(landed)))
+  }
+
+  prove every index, counter in counters {
+    if is_lawful(step, same) and gains_alike(start, at + steps_left, step, same, counter) {
+      readings[index].value() == reading_at(start, target.value(), step, same, counter)
+    }
+  } by {
+    reads_as_stepped(start, at - period, step, same, counter)
+    reads_as_stepped(start, at, step, same, counter)
+    reads_as_stepped(start, at + steps_left, step, same, counter)
+    laps_add_up(start, at - period, period, at + steps_left, laps.value(), step, same, counter)
+  }
+
+  prove every counter in counters {
+    if is_lawful(step, same) and gains_alike(start, target.value(), step, same, counter) {
+      reading_at(start, target.value(), step, same, counter)
+        == counter(state_at(start, target.value(), step))
+    }
+  } by {
+    reads_as_stepped(start, target.value(), step, same, counter)
   }
 
   Landing { state: landed, readings }
@@ -316,6 +465,10 @@ fn search<T: Copy, Measure: Owned>(
   claim result.at <= last and (result.lap is not none or result.at == last)
   claim if result.lap?.period is some(period) {
     period <= result.at and comes_back(start, result.at - period, period, step, same)
+  }
+
+  claim if result.lap is some(lap) {
+    identical(lap.measured, measure(state_at(start, result.at - lap.period, step), result.state))
   }
 
   claim every shape: Cycle {

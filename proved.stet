@@ -4,7 +4,10 @@
 // port that nothing provides, so cycle.stet's claims are proved without knowing what they do. Going
 // through a port also lets the claims here count their calls.
 import big { Nat }
-import ./cycle { Count, Cycle, GaveUp, comes_back, is_enough, is_lawful, state_at }
+import ./cycle {
+  Count, Counter, Cycle, CycleWithGains, Landing, GaveUp, comes_back, gains_alike, is_enough,
+  is_lawful, state_at,
+}
 
 pub port Unknown {
   step(state: Int) pure -> Int
@@ -48,6 +51,29 @@ pub fn jump_big(start: Int, target: Nat, max_steps: Count, shape: Cycle) -> Int 
   cycle.jump_big(start, target, Unknown.step, Unknown.same, max_steps)
 }
 
+pub fn find_with_counters(
+  start: Int,
+  counters: [Counter<Int>],
+  max_steps: Count,
+) -> CycleWithGains {
+  claim never panics
+  claim terminates
+
+  cycle.find_with_counters(start, Unknown.step, Unknown.same, counters, max_steps)
+}
+
+pub fn jump_with_counters(
+  start: Int,
+  target: Nat,
+  counters: [Counter<Int>],
+  max_steps: Count,
+) -> Landing<Int> {
+  claim never panics
+  claim terminates
+
+  cycle.jump_with_counters(start, target, Unknown.step, Unknown.same, counters, max_steps)
+}
+
 // With states that own no memory, nothing is allocated, so no list of them can be growing.
 pub fn without_allocating(start: u8, target: Count, next: [u8; 256]) -> (Cycle, u8) {
   claim never allocates
@@ -87,6 +113,20 @@ pub proof fn four_times_the_shape_is_enough(start: Int, max_steps: Count, shape:
   require max_steps >= 4 * (shape.lead_in + shape.period)
   claim comes_back(start, shape.lead_in, shape.period, Unknown.step, Unknown.same)
   claim is_enough(max_steps, start, Unknown.step, Unknown.same)
+}
+
+// Nor does `gains_alike` ask more of a counter.
+pub proof fn equal_states_need_only_gain_the_same(start: Int, steps: Count, counter: Counter<Int>) {
+  require every a in 0..steps {
+    every b in 0..steps {
+      if Unknown.same(state(start, a), state(start, b)) {
+        counter(Unknown.step(state(start, a))) - counter(state(start, a))
+          == counter(Unknown.step(state(start, b))) - counter(state(start, b))
+      }
+    }
+  }
+
+  claim gains_alike(start, steps, Unknown.step, Unknown.same, counter)
 }
 
 fn equal(a: Int, b: Int) -> Bool { a == b }

@@ -101,3 +101,124 @@ proof fn first_gap_is_least<T>(
 spec fn latest_meeting(shape: Cycle) -> Int {
   2 * max(shape.lead_in, shape.period - 1) + shape.period
 }
+
+// States that are the same were first seen at the same step.
+proof fn shares_first_sight<T>(
+  start: T,
+  from: Int,
+  at: Int,
+  later: Int,
+  step: fn(take T) -> T,
+  same: fn(T, T) -> Bool,
+) {
+  require is_lawful(step, same), 0 <= from <= at <= later
+  require same(state_at(start, at, step), state_at(start, later, step))
+  decreases at - from
+  claim first_seen(start, from, at, step, same) == first_seen(start, from, later, step, same)
+  claim from <= first_seen(start, from, at, step, same) <= at
+  claim same(
+    state_at(start, first_seen(start, from, at, step, same), step),
+    state_at(start, at, step),
+  )
+
+  if from < at { shares_first_sight(start, from + 1, at, later, step, same) }
+}
+
+// For as long as a counter keeps to its rule, `reading_at` is what it really reads.
+proof fn reads_as_stepped<T>(
+  start: T,
+  at: Int,
+  step: fn(take T) -> T,
+  same: fn(T, T) -> Bool,
+  counter: Counter<T>,
+) {
+  require is_lawful(step, same), at >= 0, gains_alike(start, at, step, same, counter)
+  claim reading_at(start, at, step, same, counter) == counter(state_at(start, at, step))
+
+  if at > 0 {
+    reads_as_stepped(start, at - 1, step, same, counter)
+    shares_first_sight(start, 0, at - 1, at - 1, step, same)
+  }
+}
+
+spec fn lap_gain<T>(
+  start: T,
+  at: Int,
+  lap: Int,
+  step: fn(take T) -> T,
+  same: fn(T, T) -> Bool,
+  counter: Counter<T>,
+) -> Int {
+  reading_at(start, at + lap, step, same, counter) - reading_at(start, at, step, same, counter)
+}
+
+// A lap gains the same wherever it begins. Moving it on by a step drops one gain and adds its like.
+proof fn laps_gain_alike<T>(
+  start: T,
+  at: Int,
+  lap: Int,
+  later: Int,
+  step: fn(take T) -> T,
+  same: fn(T, T) -> Bool,
+  counter: Counter<T>,
+) {
+  require is_lawful(step, same), 0 <= at <= later, lap >= 1
+  require comes_back(start, at, lap, step, same)
+  decreases later - at
+  claim lap_gain(start, later, lap, step, same, counter)
+    == lap_gain(start, at, lap, step, same, counter)
+
+  if at < later {
+    laps_gain_alike(start, at, lap, later - 1, step, same, counter)
+    keeps_coming_back(start, at, lap, later - 1, step, same)
+    shares_first_sight(start, 0, later - 1, later - 1 + lap, step, same)
+  }
+}
+
+// The same, of the counter's own readings.
+proof fn laps_read_alike<T>(
+  start: T,
+  at: Int,
+  lap: Int,
+  later: Int,
+  step: fn(take T) -> T,
+  same: fn(T, T) -> Bool,
+  counter: Counter<T>,
+) {
+  require is_lawful(step, same), 0 <= at <= later, lap >= 1
+  require comes_back(start, at, lap, step, same),
+    gains_alike(start, later + lap, step, same, counter)
+  decreases later - at
+  claim counter(state_at(start, later + lap, step)) - counter(state_at(start, later, step))
+    == counter(state_at(start, at + lap, step)) - counter(state_at(start, at, step))
+
+  if at < later {
+    laps_read_alike(start, at, lap, later - 1, step, same, counter)
+    keeps_coming_back(start, at, lap, later - 1, step, same)
+    prove gain_at(start, later - 1, step, counter) == gain_at(start, later - 1 + lap, step, counter)
+  }
+}
+
+// Whole laps add that many times the gain of one.
+proof fn laps_add_up<T>(
+  start: T,
+  at: Int,
+  lap: Int,
+  later: Int,
+  laps: Int,
+  step: fn(take T) -> T,
+  same: fn(T, T) -> Bool,
+  counter: Counter<T>,
+) {
+  require is_lawful(step, same), 0 <= at <= later, lap >= 1, laps >= 0
+  require comes_back(start, at, lap, step, same)
+  decreases laps
+  claim reading_at(start, later + laps * lap, step, same, counter)
+    == reading_at(start, later, step, same, counter)
+      + laps * lap_gain(start, at, lap, step, same, counter)
+
+  if laps > 0 {
+    laps_add_up(start, at, lap, later, laps - 1, step, same, counter)
+    laps_gain_alike(start, at, lap, later + (laps - 1) * lap, step, same, counter)
+  }
+}
