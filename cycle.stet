@@ -167,6 +167,8 @@ pub fn find<T: Copy>(
   }
 
   claim if is_lawful(step, same) and is_enough(max_steps, start, step, same) { succeeds }
+  claim shape_found(start, max_steps, step, same)
+    == if succeeds { (result.lead_in, result.period) } else { none }
 
   find_loop(start, step, same, max_steps, measure_nothing).shape
 }
@@ -192,6 +194,10 @@ pub fn find_with_counters<T: Copy>(
       }
     }
   }
+
+  // `find` claims this too, so the two give up at the same limits, and otherwise agree.
+  claim shape_found(start, max_steps, step, same)
+    == if succeeds { (result.lead_in, result.period) } else { none }
 
   Loop { shape, measured: gains } = find_loop(start, step, same, max_steps, (before, after) => {
     counters.map(counter => i128(counter(after)) - counter(before))
@@ -230,6 +236,9 @@ fn find_loop<T: Copy, Measure: Owned>(
     same(before, after) and identical(result.measured, measure(before, after))
   }
 
+  claim shape_found(start, max_steps, step, same)
+    == if succeeds { (result.shape.lead_in, result.shape.period) } else { none }
+
   Hare { at, lap, .. } = search(start, max_steps, step, same, measure_nothing)
   period = lap?.period else fail GaveUp { max_steps }
   if period > max_steps - at { fail GaveUp { max_steps } }
@@ -237,9 +246,13 @@ fn find_loop<T: Copy, Measure: Owned>(
   // Two states that are a period apart are first the same where the loop begins.
   var behind = copy start, ahead = advance(start, period, step), lead_in = 0
   var steps_taken = at + period
+  spec most_lead_in = (max_steps - steps_taken) / 2
   while not same(behind, ahead) {
     invariant identical(behind, state_at(start, lead_in, step))
     invariant identical(ahead, state_at(start, lead_in + period, step))
+    invariant steps_taken == at + period + 2 * lead_in and steps_taken <= max_steps
+    invariant lead_in_end(start, lead_in, period, most_lead_in, step, same)
+      == lead_in_end(start, 0, period, most_lead_in, step, same)
     invariant every earlier in 0..lead_in { not comes_back(start, earlier, period, step, same) }
 
     if max_steps - steps_taken < 2 { fail GaveUp { max_steps } }
@@ -271,6 +284,11 @@ pub fn jump<T: Copy>(
   claim if succeeds and is_lawful(step, same) { same(result, state_at(start, target, step)) }
   claim if target <= max_steps { succeeds }
   claim if is_lawful(step, same) and is_enough(max_steps, start, step, same) { succeeds }
+  claim if landing_step(start, target, max_steps, step, same) is some(at) {
+    succeeds and identical(result, state_at(start, at, step))
+  } else {
+    fails
+  }
 
   Hare { state, at, lap } = search(start, min(target, max_steps), step, same, measure_nothing)
 
@@ -302,6 +320,11 @@ pub fn jump_big<T: Copy>(
 
   claim if target.value() <= max_steps { succeeds }
   claim if is_lawful(step, same) and is_enough(max_steps, start, step, same) { succeeds }
+  claim if landing_step(start, target.value(), max_steps, step, same) is some(at) {
+    succeeds and identical(result, state_at(start, at, step))
+  } else {
+    fails
+  }
 
   if to_count(target) is some(near) { return jump(start, near, step, same, max_steps) }
 
@@ -351,6 +374,13 @@ pub fn jump_with_counters<T: Copy>(
         }
       }
     }
+  }
+
+  // The other jumps claim this too, so they all give up at the same limits, and otherwise agree.
+  claim if landing_step(start, target.value(), max_steps, step, same) is some(at) {
+    succeeds and identical(result.state, state_at(start, at, step))
+  } else {
+    fails
   }
 
   near = to_count(target)
@@ -462,6 +492,7 @@ fn search<T: Copy, Measure: Owned>(
   measure: pure fn(T, T) -> Measure,
 ) -> Hare<T, Measure> {
   claim identical(result.state, state_at(start, result.at, step))
+  claim (result.at, result.lap?.period else 0) == search_end(start, 0, 0, last, step, same)
   claim result.at <= last and (result.lap is not none or result.at == last)
   claim if result.lap?.period is some(period) {
     period <= result.at and comes_back(start, result.at - period, period, step, same)
@@ -489,6 +520,8 @@ fn search<T: Copy, Measure: Owned>(
     invariant 0 <= tortoise_at <= hare_at <= min(last, 2 * tortoise_at)
     invariant identical(tortoise, state_at(start, tortoise_at, step))
     invariant identical(hare, state_at(start, hare_at, step))
+    invariant search_end(start, tortoise_at, hare_at, last, step, same)
+      == search_end(start, 0, 0, last, step, same)
     invariant every tried in 1..=hare_at - tortoise_at {
       not comes_back(start, tortoise_at, tried, step, same)
     }

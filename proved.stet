@@ -5,7 +5,7 @@
 // through a port also lets the claims here count their calls.
 import big { Nat }
 import ./cycle {
-  Count, Counter, Cycle, CycleWithGains, Landing, GaveUp, comes_back, gains_alike, is_enough,
+  Count, Counter, Cycle, CycleWithGains, GaveUp, Landing, comes_back, gains_alike, is_enough,
   is_lawful, state_at,
 }
 
@@ -55,9 +55,12 @@ pub fn find_with_counters(
   start: Int,
   counters: [Counter<Int>],
   max_steps: Count,
+  shape: Cycle,
 ) -> CycleWithGains {
   claim never panics
   claim terminates
+  claim calls_at_most(max_steps)
+  claim if has_loop(start, shape) { calls_at_most(4 * (shape.lead_in + shape.period)) }
 
   cycle.find_with_counters(start, Unknown.step, Unknown.same, counters, max_steps)
 }
@@ -67,9 +70,12 @@ pub fn jump_with_counters(
   target: Nat,
   counters: [Counter<Int>],
   max_steps: Count,
+  shape: Cycle,
 ) -> Landing<Int> {
   claim never panics
   claim terminates
+  claim calls_at_most(min(target.value(), max_steps))
+  claim if has_loop(start, shape) { calls_at_most(4 * (shape.lead_in + shape.period)) }
 
   cycle.jump_with_counters(start, target, Unknown.step, Unknown.same, counters, max_steps)
 }
@@ -198,4 +204,20 @@ pub fn jump_big_with_no_limit(start: Int, target: Nat, shape: Cycle) -> Int {
   }
 
   cycle.jump_big(start, target, Unknown.step, equal)
+}
+
+pub fn find_with_counters_and_no_limit(start: Int, counters: [Counter<Int>]) -> CycleWithGains {
+  claim succeeds or fails GaveUp { max_steps: Int.max_value() }
+
+  cycle.find_with_counters(start, Unknown.step, equal, counters)
+}
+
+pub fn jump_with_counters_and_no_limit(
+  start: Int,
+  target: Nat,
+  counters: [Counter<Int>],
+) -> Landing<Int> {
+  claim succeeds or fails GaveUp { max_steps: Int.max_value() }
+
+  cycle.jump_with_counters(start, target, Unknown.step, equal, counters)
 }

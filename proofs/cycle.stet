@@ -222,3 +222,65 @@ proof fn laps_add_up<T>(
     laps_gain_alike(start, at, lap, later + (laps - 1) * lap, step, same, counter)
   }
 }
+
+// The rest of this file works out just how each call ends, with no counters. It follows the code,
+// and is only here to show that a call with counters ends as the one without them does.
+
+// The step where a search stops, and the period or else 0.
+spec fn search_end<T>(
+  start: T,
+  tortoise_at: Int,
+  hare_at: Int,
+  last: Int,
+  step: fn(take T) -> T,
+  same: fn(T, T) -> Bool,
+) -> (Int, Int) {
+  decreases last - hare_at
+
+  if hare_at >= last { return (hare_at, 0) }
+  gap = hare_at + 1 - tortoise_at
+  if comes_back(start, tortoise_at, gap, step, same) { return (hare_at + 1, gap) }
+  waits_at = if gap > tortoise_at { hare_at + 1 } else { tortoise_at }
+  search_end(start, waits_at, hare_at + 1, last, step, same)
+}
+
+// Where the walk that measures the lead-in stops, if it may go as far as `last`.
+spec fn lead_in_end<T>(
+  start: T,
+  at: Int,
+  period: Int,
+  last: Int,
+  step: fn(take T) -> T,
+  same: fn(T, T) -> Bool,
+) -> Int {
+  decreases last - at
+
+  if at >= last or comes_back(start, at, period, step, same) { return at }
+  lead_in_end(start, at + 1, period, last, step, same)
+}
+
+// The lead-in and the period, or none if the limit is too low.
+spec fn shape_found<T>(
+  start: T,
+  max_steps: Int,
+  step: fn(take T) -> T,
+  same: fn(T, T) -> Bool,
+) -> (Int, Int)? {
+  (at, period) = search_end(start, 0, 0, max_steps, step, same)
+  if period == 0 or at + period > max_steps { return none }
+  lead_in = lead_in_end(start, 0, period, (max_steps - at - period) / 2, step, same)
+  if comes_back(start, lead_in, period, step, same) { (lead_in, period) } else { none }
+}
+
+// The step whose state a jump returns, or none if the limit is too low.
+spec fn landing_step<T>(
+  start: T,
+  target: Int,
+  max_steps: Int,
+  step: fn(take T) -> T,
+  same: fn(T, T) -> Bool,
+) -> Int? {
+  (at, period) = search_end(start, 0, 0, min(target, max_steps), step, same)
+  needed = if period > 0 { at + (target - at) % period } else { target }
+  if needed <= max_steps { needed } else { none }
+}
