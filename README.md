@@ -30,32 +30,71 @@ demo/main.stet measures two small random number generators, and fast-forwards th
 | `find(start, step, same)` | A `Cycle`. Its `lead_in` is the number of steps before the loop, and its `period` is the loop's length. |
 | `jump(start, target, step, same)` | The state after `target` steps, where `target` is an Int that's 0 or more. It never steps past `target`, so the sequence needn't loop. |
 | `jump_big(start, target, step, same)` | The same, for a `big.Nat` of any size. |
+| `find_with_counters(start, step, same, counters)` | The `lead_in` and the `period`, and `gains`, which has each counter's gain over one lap of the loop, as an i128. |
+| `jump_with_counters(start, target, step, same, counters)` | The `state` that `jump_big` returns, and `readings`, which has what each counter would read after `target` steps, as a `big.Integer`. |
 
 - **A state** can be of any type that can be copied, and `start` is at step 0.
 - **`step`** and **`same`** have to be pure. `step` is handed its own state, so it can change a large one in place and return it.
-- **`same`** has to be an equivalence, and states that it calls the same have to step to states that it calls the same. Nothing checks that. `==` is usually right, but it fails for a NaN, and for a step that depends on a Map's order or tells 0.0 from -0.0. For floats, compare their `bits()`. `same` may ignore a part that doesn't affect the rest, such as a generation counter, but a jump then doesn't bring that part up to date.
+- **`same`** has to be an equivalence, and states that it calls the same have to step to states that it calls the same. Nothing checks that. `==` is usually right, but it fails for a NaN, and for a step that depends on a Map's order or tells 0.0 from -0.0. For floats, compare their `bits()`. `same` may ignore a part that doesn't affect the rest, such as a generation counter, but a jump then doesn't bring that part up to date. To know its value, use a counter.
 - **`max_steps`** is an optional last argument of each call, and limits how often `step` is called. Allow 4 × (lead-in + period). If the limit isn't enough, the call fails with `GaveUp`, which says nothing about whether there's a loop. With no limit and no loop, `find` keeps going, and a jump has to take every step to its `target`.
 
+## Counters
+Many sequences loop in shape while a number keeps growing, such as a score or a position. Leave that number out of `same`, and pass a counter that reads it.
+
+    import big { Nat }
+    import me/cycle
+
+    type Dial { angle: Int, turns: Int }
+
+    fn turn(dial: Dial) -> Dial { Dial { angle: (dial.angle + 90) % 360, turns: dial.turns + 1 } }
+    fn same_angle(a: Dial, b: Dial) -> Bool { a.angle == b.angle }
+    fn turns(dial: Dial) -> Int { dial.turns }
+
+    fn main() {
+      start = Dial { angle: 0, turns: 0 }
+
+      landing = cycle.jump_with_counters(start, Nat.from_u64(1_000_003), turn, same_angle, [turns])
+      Console.print("{landing.state.angle} degrees")  // 270 degrees
+      Console.print("{landing.readings[0]} turns")  // 1000003 turns
+      Console.print("out of date: {landing.state.turns}")  // out of date: 7
+
+      found = cycle.find_with_counters(start, turn, same_angle, [turns])
+      Console.print("period {found.period}, gain {found.gains[0]}")  // period 4, gain 4
+    }
+
+- **A count inside the returned `state` is still out of date,** since it misses the laps that were skipped. Use `readings`.
+- **Two states that `same` calls the same have to gain the same amount in their next step.** Nothing checks that, and a counter that breaks it gets a wrong answer with no warning. For example, `dial.turns * dial.turns` gains 1 at angle 0 the first time round, and 9 the second time. At step 1,000,003 the jump says that it reads 10,000,009, and not 1,000,006,000,009.
+- **A counter** is a function from a state to an Int. It may start anywhere, go up or down, and read any part of the state. Pass a list of any length, and `gains` and `readings` keep its order. A list can't hold closures, so each is a named function, or a call such as `score(_, player)`.
+- **Gains and readings are exact,** however large. The count in your own state only has to fit for the steps that are really taken, which are at most 4 × (lead-in + period).
+- **Counters cost no steps.** A call gives up at just the limits where it would without them, and then returns no readings or gains.
+
 ## What's proved
-The proofs are for Int states, and for any `step` and `same` that always return.
+The proofs are for Int states, and for any `step`, `same` and counters that always return.
 
 If `same` keeps to the rule above, as `==` on Ints does for every `step`:
 - From the lead-in on, every state comes back after one period. No state comes back sooner, and none before the lead-in ever does.
 - A jump lands where stepping does, in every part of the state that `same` compares.
 - If there's a loop, each call makes at most 4 × (lead-in + period) calls of `step`, and at most that many of `same`. It doesn't give up if `max_steps` is at least that.
 
-Whatever `same` does:
+If a counter keeps to its rule too:
+- A jump's reading is the one that stepping gets to. If the counter would outgrow an Int on the way, it only has to keep to its rule for the first 4 × (lead-in + period) steps. The reading is then its first one plus the gains of all the steps, where each gains what it did when its state was first seen.
+- From the lead-in on, every lap changes the counter by its gain, for as long as it keeps to its rule.
+
+Whatever `same` and the counters do:
+- A call with counters gives up at just the same limits as the call without them. Otherwise it returns the same state, or the same lead-in and period, and one reading or gain for each counter.
 - Neither `step` nor `same` is called more than `max_steps` times. A jump calls neither more than `target` times, and doesn't give up if `max_steps` is at least `target`.
 - With no `max_steps`, the limit is the largest Int, so `jump` never gives up.
 - No call panics, unless `target` or `max_steps` is negative.
 - Every call ends, but perhaps only at its limit. The largest Int takes centuries to reach, so set `max_steps` if there may be no loop.
 
-Other types of state go through the same generic code, but whether your `same` keeps to the rule is up to you, and a larger state costs more to copy. `jump_big`'s proofs rely on `big`'s own claims about its arithmetic. Running out of memory isn't covered.
+Other types of state go through the same generic code, but whether your `same` keeps to the rule is up to you, and a larger state costs more to copy. The proofs of `jump_big` and `jump_with_counters` rely on `big`'s own claims about its arithmetic. Running out of memory isn't covered.
 
 ## What's only tested
+- A call with counters calls `step` exactly as often as the call without them. That's tested at every limit, on small loops.
 - A call holds at most three states besides `start`, counting the one that `step` is building. That's tested with large states under a memory limit. The compiler also checks that `find` and `jump` allocate nothing when the states are bytes.
-- A `step` that works in place doesn't cost a copy for each call. The state is copied at most 4 times, plus once for each binary digit of lead-in + period.
-- The work between the calls of `step` and `same` is linear in lead-in + period, and for `jump_big` in the number of `target`'s digits. That's tested with loops of a million states and a `target` of 64 million bits, where quadratic work would run out of time.
+- A `step` that works in place doesn't cost a copy for each call. The state is copied at most 4 times, plus once for each binary digit of lead-in + period. Counters add no copy.
+- The work between the calls of `step` and `same` is linear in lead-in + period, and for `jump_big` and `jump_with_counters` in the number of `target`'s digits. That's tested with loops of a million states and a `target` of 64 million bits, where quadratic work would run out of time.
 - A call gives up only if its limit is less than the steps that it takes with no limit.
-- In all three calls, states that own or borrow memory work as Ints do.
+- In every call, states that own or borrow memory work as Ints do.
 - An optimized build finds a period of 2^32, with no `max_steps`.
+- The examples above print what their comments say.

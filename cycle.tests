@@ -543,6 +543,14 @@ test "a jump brings a dial's count up to date, though not the one inside the sta
   expect landing.decimals() == ["1000003"]
 }
 
+fn squared_age(dial: Dial) -> Int { dial.age * dial.age }
+
+test "the README's counter that breaks the rule gets the wrong reading that it shows" {
+  landing =
+    jump_with_counters(new_dial, nat(1_000_003), dial => dial.turned(), same_angle, [squared_age])
+  expect landing.decimals() == ["10000009"]
+}
+
 test "a jump adds up the lead-in, the whole laps and the steps that are left" {
   near = jump_with_counters(from_one, nat(1_000_000_000_007), doubled, same_number, [total])
   expect near.state.number == 28 and near.decimals() == ["50000000000127"]
