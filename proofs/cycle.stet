@@ -195,7 +195,6 @@ proof fn laps_read_alike<T>(
   if at < later {
     laps_read_alike(start, at, lap, later - 1, step, same, counter)
     keeps_coming_back(start, at, lap, later - 1, step, same)
-    prove gain_at(start, later - 1, step, counter) == gain_at(start, later - 1 + lap, step, counter)
   }
 }
 
