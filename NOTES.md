@@ -1,7 +1,7 @@
 # Notes
 
 ## Open questions
-None.
+- Should a jump tell me when my known loop is wrong? The ticket doesn't say what happens then. Rules 2 and 6 forbid a wrong answer, and a new kind of failure would change the calls that have no known loop. So for now the jump searches for the real loop, within my limit, and says nothing. That can take more steps than the lead-in plus the period that I gave.
 
 ## Rules that must always hold
 1. The lead-in and the period that I'm given describe my sequence, and no smaller ones do.
@@ -12,10 +12,16 @@ None.
 6. Each reading that a jump gives me is exactly what I'd read after stepping there one at a time, however large it is.
 7. From the lead-in on, every lap changes each counter by exactly the gain that I'm given.
 8. Counters change neither the state, the lead-in and the period that I get, nor how many steps are taken.
+9. When I give a jump my sequence's loop, it takes no more steps than the lead-in plus the period.
+10. Giving it that loop changes no reading, and no part of the state that my equality test compares.
 
 Rules 6 and 7 rest on my promise that two states that test as equal gain the same amount in their next step. Nothing checks it.
+
+A known loop is no such promise. The rules hold even if it's wrong, and rule 4 is about the sequence's real lead-in and period.
 
 ## Other rules
 - The limit counts every call of the step function, and is optional. With no `max_steps`, it's the largest Int.
 - Giving up returns no partial answer: no readings, and no period, even if the loop had been seen by then.
 - The package has no equality test of its own for floats or Maps. README.md's warning about `==` on those is enough.
+- A jump past the first lap of my known loop takes all of the lead-in plus the period, with or without counters, and gives up under a lower limit. It has to see the loop close (rule 2), and to measure a lap's gains (rules 6 and 8).
+- A known loop needn't be the smallest. A longer lead-in, or a multiple of the period, also describes my sequence, and the sum of the two that I gave is still enough.
