@@ -274,12 +274,16 @@ fn find_loop<T: Copy, Measure: Owned>(
 // Returns the state at step number `target`. It calls `step` at most 4 * (lead_in + period) times,
 // and fails if it would need more calls than `max_steps`. It never goes past `target`, so the
 // sequence doesn't have to loop.
+//
+// If the sequence has `known_loop`, its lead_in + period calls are enough. If it doesn't, the jump
+// notices, and searches for the real loop.
 pub fn jump<T: Copy>(
   start: T,
   target: Count,
   step: pure fn(take T) -> T,
   same: pure fn(T, T) -> Bool,
   max_steps: Count = no_limit,
+  known_loop: Cycle? = none,
 ) -> T fails GaveUp {
   claim if succeeds and is_lawful(step, same) { same(result, state_at(start, target, step)) }
   claim if target <= max_steps { succeeds }
@@ -290,7 +294,9 @@ pub fn jump<T: Copy>(
     fails
   }
 
-  Hare { state, at, lap } = search(start, min(target, max_steps), step, same, measure_nothing)
+  last = min(target, max_steps)
+  shortcut = shortcut_to(target, last, known_loop)
+  Hare { state, at, lap } = approach(start, last, shortcut, step, same, measure_nothing)
 
   // Whole laps of the loop change nothing.
   steps_left = if lap?.period is some(period) { (target - at) % period } else { target - at }
@@ -313,6 +319,7 @@ pub fn jump_big<T: Copy>(
   step: pure fn(take T) -> T,
   same: pure fn(T, T) -> Bool,
   max_steps: Count = no_limit,
+  known_loop: Cycle? = none,
 ) -> T fails GaveUp {
   claim if succeeds and is_lawful(step, same) {
     same(result, state_at(start, target.value(), step))
@@ -326,10 +333,11 @@ pub fn jump_big<T: Copy>(
     fails
   }
 
-  if to_count(target) is some(near) { return jump(start, near, step, same, max_steps) }
+  if to_count(target) is some(near) { return jump(start, near, step, same, max_steps, known_loop) }
 
   // The target is beyond any limit, so only a loop can lead to it.
-  Hare { state, at, lap } = search(start, max_steps, step, same, measure_nothing)
+  shortcut = shortcut_to_big(target, max_steps, known_loop)
+  Hare { state, at, lap } = approach(start, max_steps, shortcut, step, same, measure_nothing)
   period = lap?.period else fail GaveUp { max_steps }
   Distance { steps_left, .. } = distance_in_laps(at, target, period)
   proof {
@@ -473,11 +481,74 @@ fn distance_in_laps(at: Count, target: Nat, period: Period) -> Distance {
   Distance { laps: division.quotient.to_integer(), steps_left }
 }
 
-// Where a search stopped. It has a lap if it had come round to an earlier state.
+// A known loop, and how far round it the target is.
+type Shortcut { shape: Cycle, offset: Count } where offset < shape.period
+
+// A known loop is only of use if its first lap ends by the step `last`.
+fn within_reach(known_loop: Cycle?, last: Count) -> Cycle? {
+  shape = try known_loop
+  if shape.period <= last - shape.lead_in { shape } else { none }
+}
+
+fn shortcut_to(target: Count, last: Count, known_loop: Cycle?) -> Shortcut? {
+  proved require last <= target
+
+  shape = try within_reach(known_loop, last)
+  Shortcut { shape, offset: (target - shape.lead_in) % shape.period }
+}
+
+fn shortcut_to_big(target: Nat, last: Count, known_loop: Cycle?) -> Shortcut? {
+  proved require last <= target.value()
+
+  shape = try within_reach(known_loop, last)
+  Shortcut { shape, offset: distance_in_laps(shape.lead_in, target, shape.period).steps_left }
+}
+
+// The state at step `at`, from which a jump goes on. It has a lap if that state is in the loop, and
+// the loop has been seen to close.
 type Hare<T, Measure> { state: T, at: Count, lap: Lap<Measure>? }
 type Lap<Measure> { period: Period, measured: Measure }
 
 fn measure_nothing<T>(_before: T, _after: T) {}
+
+// Runs the hare as `search` does, but tries the shortcut first.
+fn approach<T: Copy, Measure: Owned>(
+  start: T,
+  last: Count,
+  shortcut: Shortcut?,
+  step: pure fn(take T) -> T,
+  same: pure fn(T, T) -> Bool,
+  measure: pure fn(T, T) -> Measure,
+) -> Hare<T, Measure> {
+  route = shortcut else return search(start, last, step, same, measure)
+  tried = follow(start, route, step, same, measure)
+  if tried.lap is not none { return tried }
+
+  // The known loop was wrong. Searching on from here takes no step twice, so a limit of `target` is
+  // still enough.
+  Hare { state, at, lap } = search(tried.state, last - tried.at, step, same, measure)
+  Hare { state, at: tried.at + at, lap }
+}
+
+// Runs the hare through a known lead-in and lap. If the lap closes, this returns the target's like,
+// which was passed on the way. The whole lap is run even so, because only its end can show that the
+// loop is real, and what a lap gains.
+fn follow<T: Copy, Measure: Owned>(
+  start: T,
+  shortcut: Shortcut,
+  step: pure fn(take T) -> T,
+  same: pure fn(T, T) -> Bool,
+  measure: pure fn(T, T) -> Measure,
+) -> Hare<T, Measure> {
+  Cycle { lead_in, period } = shortcut.shape
+  entry = advance(start, lead_in, step)
+  landing = advance(entry, shortcut.offset, step)
+  end = advance(landing, period - shortcut.offset, step)
+  if not same(entry, end) { return Hare { state: end, at: lead_in + period, lap: none } }
+
+  lap = Lap { period, measured: measure(entry, end) }
+  Hare { state: landing, at: lead_in + shortcut.offset, lap }
+}
 
 // Runs the hare until it has been round the loop, or has reached the step `last`.
 //
@@ -485,12 +556,14 @@ fn measure_nothing<T>(_before: T, _after: T) {}
 // Once the tortoise is in the loop and waits long enough, the hare comes round to it in one period.
 // `measure` is then called with both, so that the tortoise's state needn't outlive the search.
 fn search<T: Copy, Measure: Owned>(
-  start: T,
+  take first: T,
   last: Count,
   step: pure fn(take T) -> T,
   same: pure fn(T, T) -> Bool,
   measure: pure fn(T, T) -> Measure,
 ) -> Hare<T, Measure> {
+  spec start = old first
+
   claim identical(result.state, state_at(start, result.at, step))
   claim (result.at, result.lap?.period else 0) == search_end(start, 0, 0, last, step, same)
   claim result.at <= last and (result.lap is not none or result.at == last)
@@ -514,8 +587,8 @@ fn search<T: Copy, Measure: Owned>(
     }
   }
 
-  var tortoise = copy start, tortoise_at = 0
-  var hare = copy start, hare_at = 0
+  var tortoise = copy first, tortoise_at = 0
+  var hare = first, hare_at = 0
   while hare_at < last {
     invariant 0 <= tortoise_at <= hare_at <= min(last, 2 * tortoise_at)
     invariant identical(tortoise, state_at(start, tortoise_at, step))

@@ -781,3 +781,112 @@ test "counters cost no copy of the state" {
     })
   }
 }
+
+fn double(number: Int) -> Int { number * 2 % 100 }
+
+const doubling_loop = Cycle { lead_in: 2, period: 20 }
+
+test "a loop that was found lets a jump do with its lead-in plus its period" {
+  found = find(1, double, equal)
+  expect found == doubling_loop
+  expect jump(1, 1_000_000_000_007, double, equal, max_steps: 22, known_loop: found) == 28
+  expect jump_big(1, power(10, 100), double, equal, max_steps: 22, known_loop: found) == 76
+
+  expect jump(1, 1_000_000_000_007, double, equal, max_steps: 22) fails GaveUp { max_steps: 22 }
+  expect jump_big(1, power(10, 100), double, equal, max_steps: 22) fails GaveUp { max_steps: 22 }
+}
+
+test "a jump with a known loop can end in the lead-in, in the first lap or just after it" {
+  (target, limit, number) =
+    each((0, 0, 1), (1, 1, 2), (10, 10, 24), (21, 22, 52), (22, 22, 4), (23, 22, 8))
+  expect jump(1, target, double, equal, limit, doubling_loop) == number
+  expect jump_big(1, nat(target), double, equal, limit, doubling_loop) == number
+}
+
+test "a jump with a known loop gives up if its limit is too low" {
+  (target, max_steps) = each((10, 9), (1_000_000_000_007, 6))
+  expect jump(1, target, double, equal, max_steps, doubling_loop) fails GaveUp { max_steps }
+  expect jump_big(1, nat(target), double, equal, max_steps, doubling_loop) fails GaveUp {
+    max_steps,
+  }
+}
+
+fn next_random(seed: Int) -> Int { (25_173 * seed + 13_849) % 65_536 }
+
+test "a generator's loop can be written out" {
+  known_loop = Cycle { lead_in: 0, period: 65_536 }
+  expect jump(0, 10.pow(18) + 12_345, next_random, equal, 65_536, known_loop) == 23_809
+  expect jump_big(0, Nat.from_u64(u64.max_value()), next_random, equal, 65_536, known_loop) == 3915
+}
+
+test "a known loop can be one state long" {
+  known_loop = Cycle { lead_in: 10, period: 1 }
+  expect jump(1000, 9, n => n / 2, equal, 11, known_loop) == 1
+  expect jump_big(1000, power(10, 30), n => n / 2, equal, 11, known_loop) == 0
+}
+
+test "a jump with a known loop stops at its target or at the first lap's end" {
+  shape = Cycle { lead_in: each(0, 1, 4, 7), period: each(1, 2, 5, 9) }
+  target = each(0, 1, 5, 6, 7, 15, 16, 17, 1001, 1002)
+  expected = walk(0, target, n => next_in(shape, n))
+  needed = try_every_limit(expected, limit => {
+    jump(0, target, n => Counted.next(shape, n), equal, limit, shape)
+  })
+
+  expect needed == min(target, shape.lead_in + shape.period)
+}
+
+test "a big jump with a known loop stops at the first lap's end" {
+  shape = Cycle { lead_in: each(0, 1, 4, 7), period: each(1, 2, 5, 10) }
+  offset = each(0, 1, 8)
+
+  // Each of those periods divides both 10^30 and 10.
+  target = power(10, 30).add(nat(offset))
+  expected = walk(0, 10 + offset, n => next_in(shape, n))
+  needed = try_every_limit(expected, limit => {
+    jump_big(0, target, n => Counted.next(shape, n), equal, limit, shape)
+  })
+
+  expect needed == shape.lead_in + shape.period
+}
+
+// Every loop of a small size, most of which are wrong for any one sequence.
+fn small_loops(most: Int) -> List<Cycle> {
+  var loops = List<Cycle>()
+  for lead_in in 0..=most {
+    for period in 1..=most { loops.push(Cycle { lead_in, period }) }
+  }
+
+  loops
+}
+
+test "a jump lands where stepping does, whatever loop it's given" {
+  for shape in small_loops(6) {
+    for known_loop in small_loops(12) {
+      is_right = known_loop.lead_in >= shape.lead_in and known_loop.period % shape.period == 0
+      var state = 0
+      for target in 0..40 {
+        limit = if is_right { min(target, known_loop.lead_in + known_loop.period) } else { target }
+        expect jump(0, target, n => next_in(shape, n), equal, limit, known_loop) == state
+        state = next_in(shape, state)
+      }
+    }
+  }
+}
+
+test "a jump with a wrong loop keeps to its limit, and gives up only when it has to" {
+  shape = Cycle { lead_in: 4, period: 5 }
+  known_loop = Cycle { lead_in: each(0, 3, 4), period: each(1, 4, 6) }
+  needed = try_every_limit(5, limit => {
+    jump_big(0, power(10, 30), n => Counted.next(shape, n), equal, limit, known_loop)
+  })
+
+  expect needed <= known_loop.lead_in + known_loop.period + 4 * (shape.lead_in + shape.period)
+}
+
+test "a known loop doesn't make a sequence loop" {
+  expect jump(0, 1000, n => n + 1, equal, known_loop: doubling_loop) == 1000
+  expect jump_big(0, power(10, 30), n => n + 1, equal, 1000, doubling_loop) fails GaveUp {
+    max_steps: 1000,
+  }
+}
