@@ -361,6 +361,7 @@ pub fn jump_with_counters<T: Copy>(
   same: pure fn(T, T) -> Bool,
   counters: [Counter<T>],
   max_steps: Count = no_limit,
+  known_loop: Cycle? = none,
 ) -> Landing<T> fails GaveUp {
   claim if succeeds { result.readings.size == counters.size }
 
@@ -393,7 +394,8 @@ pub fn jump_with_counters<T: Copy>(
 
   near = to_count(target)
   last = min(near else max_steps, max_steps)
-  Hare { state, at, lap } = search(start, last, step, same, (before, after) => {
+  shortcut = shortcut_to_big(target, last, known_loop)
+  Hare { state, at, lap } = approach(start, last, shortcut, step, same, (before, after) => {
     counters.map(counter => Change { before: counter(before), after: counter(after) })
   })
 

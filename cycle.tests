@@ -890,3 +890,116 @@ test "a known loop doesn't make a sequence loop" {
     max_steps: 1000,
   }
 }
+
+test "a jump with a known loop brings a balance up to date" {
+  known_loop = Cycle { lead_in: 2, period: 3 }
+  for (target, square, balance) in [(1, 1, 150), (1000, 4, -857), (1001, 2, -856)] {
+    landing = jump_with_counters(new_token, nat(target), moved, same_number, [total], 5, known_loop)
+    expect landing.state.number == square and landing.readings == [Integer.from_int(balance)]
+  }
+
+  far = jump_with_counters(new_token, power(10, 30), moved, same_number, [total], 5, known_loop)
+  expect far.state.number == 4
+  expect far.readings == [Integer.from_int(143).sub(power(10, 30).to_integer())]
+}
+
+test "a known loop can have a long lead-in and a long lap" {
+  shape = Cycle { lead_in: 1_000_000, period: 1_000_000 }
+  landing = jump_with_counters(
+    from_zero,
+    nat(10.pow(18) + 5),
+    tally => summed(shape, tally),
+    same_number,
+    [total],
+    max_steps: 2_000_000,
+    known_loop: shape,
+  )
+  expect landing.state.number == 1_000_005
+  expect landing.decimals() == ["1499999499999000005000010"]
+}
+
+test "a jump reads what stepping does, with the loop that was found or with any other" (
+  at: State,
+  next: Successors,
+  scores: List<Score>,
+  target: u8,
+  other: (State, State),
+) {
+  (start, counters) = (Game.new(at, scores), counters_for(scores))
+  walked = walk(start, target, game => played(game, next, scores))
+  found = find_by_remembering(at, n => next[n])
+  guessed = Cycle { lead_in: other.0, period: other.1 + 1 }
+  for (known_loop, limit) in [(found, found.lead_in + found.period), (guessed, Int(target))] {
+    landing = jump_with_counters(
+      start,
+      nat(target),
+      game => played(game, next, scores),
+      same_place,
+      counters,
+      limit,
+      known_loop,
+    )
+    expect landing.state.at == walked.at
+    expect landing.readings == counters.map(counter => Integer.from_int(counter(walked)))
+  }
+}
+
+test "no known loop, right or wrong, changes a reading" {
+  target = each(nat(13), nat(1000), power(10, 30))
+  for shape in small_loops(4) {
+    searched =
+      jump_with_counters(from_zero, target, tally => summed(shape, tally), same_number, [total])
+    for known_loop in small_loops(12) {
+      landing = jump_with_counters(
+        from_zero,
+        target,
+        tally => summed(shape, tally),
+        same_number,
+        [total],
+        known_loop: known_loop,
+      )
+      expect landing.state.number == searched.state.number and landing.readings == searched.readings
+    }
+  }
+}
+
+// The whole state is compared, with its stale total.
+test "with a known loop too, counters change neither the state nor the steps that are taken" {
+  shape = Cycle { lead_in: 2, period: 3 }
+  (lead_in, period) = each((2, 3), (4, 6), (20, 3), (2, 30), (1, 3), (2, 4))
+  known_loop = Cycle { lead_in, period }
+  near = [0, 1, 4, 5, 6, 7, 20, 1001, Int.max_value()].map(target => nat(target))
+  for target in near + [power(2, 63), power(10, 30)] {
+    for limit in 0..=40 {
+      plain = outcome(() => {
+        jump_big(from_zero, target, tally => counted(shape, tally), same_number, limit, known_loop)
+      })
+
+      expect plain == outcome(() => {
+        jump_with_counters(
+          from_zero,
+          target,
+          tally => counted(shape, tally),
+          same_number,
+          [total],
+          limit,
+          known_loop,
+        ).state
+      })
+    }
+  }
+}
+
+test "a known lap's gain needn't fit in an Int" {
+  target = power(10, 30)
+  landing = jump_with_counters(
+    new_dial,
+    target,
+    dial => dial.turned(),
+    (_, _) => true,
+    [rising],
+    known_loop: Cycle { lead_in: 0, period: 1 },
+  )
+  gained = target.to_integer().mul(Integer.from_i128(widest_gain))
+  expect landing.readings == [gained.add_int(Int.min_value())]
+}
