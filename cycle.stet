@@ -543,13 +543,36 @@ fn follow<T: Copy, Measure: Owned>(
   measure: pure fn(T, T) -> Measure,
 ) -> Hare<T, Measure> {
   Cycle { lead_in, period } = shortcut.shape
-  entry = advance(start, lead_in, step)
-  landing = advance(entry, shortcut.offset, step)
-  end = advance(landing, period - shortcut.offset, step)
-  if not same(entry, end) { return Hare { state: end, at: lead_in + period, lap: none } }
+  entry = run_to(start, 0, lead_in, step, same, measure)
+  if entry.lap is not none { return entry }
 
-  lap = Lap { period, measured: measure(entry, end) }
-  Hare { state: landing, at: lead_in + shortcut.offset, lap }
+  landing = run_to(entry.state, entry.at, lead_in + shortcut.offset, step, same, measure)
+  if landing.lap is not none { return landing }
+
+  end = run_to(landing.state, landing.at, lead_in + period, step, same, measure)
+  if end.lap is not none or not same(entry.state, end.state) { return end }
+
+  lap = Lap { period, measured: measure(entry.state, end.state) }
+  Hare { state: landing.state, at: landing.at, lap }
+}
+
+// Runs the hare from `first`, which is the state at step `from`, to the step `to`. A known loop may
+// be far longer than the real one, so this stops early if it comes across that. It only looks in
+// the first half of the way, which leaves room to go round again to the target without passing
+// `to`.
+fn run_to<T: Copy, Measure: Owned>(
+  take first: T,
+  from: Count,
+  to: Count,
+  step: pure fn(take T) -> T,
+  same: pure fn(T, T) -> Bool,
+  measure: pure fn(T, T) -> Measure,
+) -> Hare<T, Measure> {
+  proved require from <= to
+
+  Hare { state, at, lap } = search(first, (to - from) / 2, step, same, measure)
+  if lap is not none { return Hare { state, at: from + at, lap } }
+  Hare { state: advance(state, to - from - at, step), at: to, lap: none }
 }
 
 // Runs the hare until it has been round the loop, or has reached the step `last`.

@@ -1003,3 +1003,31 @@ test "a known lap's gain needn't fit in an Int" {
   gained = target.to_integer().mul(Integer.from_i128(widest_gain))
   expect landing.readings == [gained.add_int(Int.min_value())]
 }
+
+// A generator's documentation gives its longest loop, though some seeds have a very short one.
+test "a known loop that's far too long doesn't slow a jump down" {
+  huge = Int.max_value()
+  (lead_in, period) =
+    each((2, 10.pow(18)), (10.pow(18), 20), (0, huge), (huge - 1, 1), (huge, huge), (1, huge / 3))
+  known_loop = Cycle { lead_in, period }
+  for target in [nat(1_000_000_000_007), nat(huge), power(10, 30)] {
+    searched = jump_with_counters(from_one, target, doubled, same_number, [total])
+    landing =
+      jump_with_counters(from_one, target, doubled, same_number, [total], known_loop: known_loop)
+    expect landing.state.number == searched.state.number and landing.readings == searched.readings
+    expect jump_big(1, target, double, equal, known_loop: known_loop) == searched.state.number
+  }
+}
+
+test "whatever loop a jump is given, its steps are in proportion to the real one" {
+  shape = Cycle { lead_in: each(0, 1, 4), period: each(1, 2, 5) }
+  known_loop = Cycle { lead_in: each(0, 3, 25, 1000), period: each(1, 10, 51, 1000) }
+
+  // Each of the real periods divides 10.
+  for target in [10_000, 10_020] {
+    (landed, steps) =
+      outcome(() => jump(0, target, n => Counted.next(shape, n), equal, known_loop: known_loop))
+    expect landed == walk(0, 10, n => next_in(shape, n))
+    expect steps <= 22 * (shape.lead_in + shape.period)
+  }
+}
