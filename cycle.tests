@@ -236,6 +236,12 @@ fn expect_same_as_ints<T: Copy>(
   far = power(10, 30).mul(Nat.from_u64(u64(shape.period))).add(Nat.from_u64(u64(in_loop)))
   landing = jump_big(start, far, step, (a, b) => number(a) == number(b))
   expect number(landing) == walk(number(start), in_loop, n => next[n])
+
+  // The second loop is usually wrong, and the third is too long.
+  for known_loop in [shape, Cycle { lead_in: 1, period: 2 }, Cycle { lead_in: 999, period: 999 }] {
+    told = jump_big(start, far, step, (a, b) => number(a) == number(b), known_loop: known_loop)
+    expect number(told) == number(landing)
+  }
 }
 
 test "states that own memory work as Ints do" (start: State, next: Successors, target: u8) {
@@ -1030,4 +1036,56 @@ test "whatever loop a jump is given, its steps are in proportion to the real one
     expect landed == walk(0, 10, n => next_in(shape, n))
     expect steps <= 22 * (shape.lead_in + shape.period)
   }
+}
+
+test "a jump with a known loop needs room for only five large states besides the start" {
+  shape = Cycle { lead_in: 200, period: 300 }
+  known_loop = each(shape, Cycle { lead_in: 100, period: 250 }, Cycle { lead_in: 0, period: 9000 })
+  start = List.filled(state_size, u8(0))
+  tasks.isolated(limits: tasks.Limits { memory: 6 * state_size - 1 }, () => {
+    near = jump(start, 1_000_000, state => next_large(shape, state), equal, known_loop: known_loop)
+      .be16(0)
+    landing = jump_with_counters(
+      start,
+      power(10, 100),
+      state => next_large(shape, state),
+      equal,
+      [position],
+      known_loop: known_loop,
+    )
+    expect near == 400 and landing.decimals() == ["400"]
+  })
+}
+
+test "a known loop costs no copy for each step, and its counters cost none at all" {
+  shape = Cycle { lead_in: each(0, 1024, 2000), period: each(1, 300, 1025) }
+  known_loop = each(shape, Cycle { lead_in: 700, period: 1400 })
+  (start, target) = (List.filled(state_size, u8(0)), power(10, 100))
+
+  plain = copies_made_by(() => {
+    _ = jump_big(start, target, state => next_in_place(shape, state), equal, known_loop: known_loop)
+  })
+
+  // There are at most four passes: to the loop, to the target's like, to the lap's end, and on.
+  expect plain <= 4 * (4 + nat(shape.lead_in + shape.period).bit_length())
+  expect plain == copies_made_by(() => {
+    _ = jump_with_counters(
+      start,
+      target,
+      state => next_in_place(shape, state),
+      equal,
+      [position],
+      known_loop: known_loop,
+    )
+  })
+}
+
+// This would run out of time if the work grew with the square of the digits.
+test "a jump with a known loop copes with a step number of 64 million bits" {
+  target = nat(1).shl(64_000_000).add(nat(3))
+  known_loop = Cycle { lead_in: 0, period: 4 }
+  landing =
+    jump_with_counters(new_dial, target, dial => dial.turned(), same_angle, [age], 4, known_loop)
+  is_exact = landing.readings == [target.to_integer()]
+  expect landing.state.angle == 270 and is_exact
 }
