@@ -91,6 +91,25 @@ pub spec fn is_enough<T>(
   }
 }
 
+// `steps` is enough for a jump that's given `known_loop`. If the sequence has that loop, its
+// lead_in + period is enough. If not, the jump may waste that many before it searches, but never
+// more than 18 times the real lead_in + period.
+pub spec fn is_enough_with<T>(
+  known_loop: Cycle?,
+  steps: Int,
+  start: T,
+  step: fn(take T) -> T,
+  same: fn(T, T) -> Bool,
+) -> Bool {
+  known = known_loop else return is_enough(steps, start, step, same)
+  spare = steps - (known.lead_in + known.period)
+  (spare >= 0 and comes_back(start, known.lead_in, known.period, step, same)) or any shape: Cycle {
+    comes_back(start, shape.lead_in, shape.period, step, same)
+      and (spare >= 4 * (shape.lead_in + shape.period)
+        or steps >= 22 * (shape.lead_in + shape.period))
+  }
+}
+
 // What a counter gains in the step that follows step `at`.
 pub spec fn gain_at<T>(start: T, at: Int, step: fn(take T) -> T, counter: Counter<T>) -> Int {
   counter(state_at(start, at + 1, step)) - counter(state_at(start, at, step))
@@ -287,8 +306,11 @@ pub fn jump<T: Copy>(
 ) -> T fails GaveUp {
   claim if succeeds and is_lawful(step, same) { same(result, state_at(start, target, step)) }
   claim if target <= max_steps { succeeds }
-  claim if is_lawful(step, same) and is_enough(max_steps, start, step, same) { succeeds }
-  claim if landing_step(start, target, max_steps, step, same) is some(at) {
+  claim if is_lawful(step, same) and is_enough_with(known_loop, max_steps, start, step, same) {
+    succeeds
+  }
+
+  claim if landing_step(start, target, max_steps, known_loop, step, same) is some(at) {
     succeeds and identical(result, state_at(start, at, step))
   } else {
     fails
@@ -303,7 +325,8 @@ pub fn jump<T: Copy>(
   proof {
     steps_add_up(start, at, steps_left, step)
     if is_lawful(step, same) and lap?.period is some(period) {
-      keeps_coming_back(start, at - period, period, at, step, same)
+      taken = hare_steps(start, last, shortcut, step, same)
+      keeps_coming_back(start, taken - period, period, at, step, same)
       laps_change_nothing(start, at, period, target - at, step, same)
     }
   }
@@ -326,8 +349,11 @@ pub fn jump_big<T: Copy>(
   }
 
   claim if target.value() <= max_steps { succeeds }
-  claim if is_lawful(step, same) and is_enough(max_steps, start, step, same) { succeeds }
-  claim if landing_step(start, target.value(), max_steps, step, same) is some(at) {
+  claim if is_lawful(step, same) and is_enough_with(known_loop, max_steps, start, step, same) {
+    succeeds
+  }
+
+  claim if landing_step(start, target.value(), max_steps, known_loop, step, same) is some(at) {
     succeeds and identical(result, state_at(start, at, step))
   } else {
     fails
@@ -343,7 +369,8 @@ pub fn jump_big<T: Copy>(
   proof {
     steps_add_up(start, at, steps_left, step)
     if is_lawful(step, same) {
-      keeps_coming_back(start, at - period, period, at, step, same)
+      taken = hare_steps(start, max_steps, shortcut, step, same)
+      keeps_coming_back(start, taken - period, period, at, step, same)
       laps_change_nothing(start, at, period, target.value() - at, step, same)
     }
   }
@@ -378,7 +405,8 @@ pub fn jump_with_counters<T: Copy>(
   claim if succeeds and is_lawful(step, same) {
     every index, counter in counters {
       every steps: Count {
-        if is_enough(steps, start, step, same) and gains_alike(start, steps, step, same, counter) {
+        if is_enough_with(known_loop, steps, start, step, same)
+            and gains_alike(start, steps, step, same, counter) {
           result.readings[index].value() == reading_at(start, target.value(), step, same, counter)
         }
       }
@@ -386,7 +414,7 @@ pub fn jump_with_counters<T: Copy>(
   }
 
   // The other jumps claim this too, so they all give up at the same limits, and otherwise agree.
-  claim if landing_step(start, target.value(), max_steps, step, same) is some(at) {
+  claim if landing_step(start, target.value(), max_steps, known_loop, step, same) is some(at) {
     succeeds and identical(result.state, state_at(start, at, step))
   } else {
     fails
@@ -421,8 +449,9 @@ pub fn jump_with_counters<T: Copy>(
   prove target.value() == at + steps_left + laps.value() * period
   prove changes.size == counters.size
   prove every index, counter in counters {
-    changes[index].before == counter(state_at(start, at - period, step))
-      and changes[index].after == counter(state_at(start, at, step))
+    taken = hare_steps(start, last, shortcut, step, same)
+    changes[index].before == counter(state_at(start, taken - period, step))
+      and changes[index].after == counter(state_at(start, taken, step))
   }
 
   // Every lap that was skipped would have changed a counter as much as the one that was run.
@@ -438,14 +467,16 @@ pub fn jump_with_counters<T: Copy>(
   }
 
   prove every index, counter in counters {
-    if is_lawful(step, same) and gains_alike(start, at + steps_left, step, same, counter) {
+    taken = hare_steps(start, last, shortcut, step, same)
+    if is_lawful(step, same) and gains_alike(start, taken + steps_left, step, same, counter) {
       readings[index].value() == reading_at(start, target.value(), step, same, counter)
     }
   } by {
-    reads_as_stepped(start, at - period, step, same, counter)
-    reads_as_stepped(start, at, step, same, counter)
+    taken = hare_steps(start, last, shortcut, step, same)
+    reads_as_stepped(start, taken - period, step, same, counter)
+    reads_as_stepped(start, taken, step, same, counter)
     reads_as_stepped(start, at + steps_left, step, same, counter)
-    laps_add_up(start, at - period, period, at + steps_left, laps.value(), step, same, counter)
+    laps_add_up(start, taken - period, period, at + steps_left, laps.value(), step, same, counter)
   }
 
   prove every counter in counters {
@@ -494,6 +525,7 @@ fn within_reach(known_loop: Cycle?, last: Count) -> Cycle? {
 
 fn shortcut_to(target: Count, last: Count, known_loop: Cycle?) -> Shortcut? {
   proved require last <= target
+  claim result == shortcut_for(target, last, known_loop)
 
   shape = try within_reach(known_loop, last)
   Shortcut { shape, offset: (target - shape.lead_in) % shape.period }
@@ -501,6 +533,7 @@ fn shortcut_to(target: Count, last: Count, known_loop: Cycle?) -> Shortcut? {
 
 fn shortcut_to_big(target: Nat, last: Count, known_loop: Cycle?) -> Shortcut? {
   proved require last <= target.value()
+  claim result == shortcut_for(target.value(), last, known_loop)
 
   shape = try within_reach(known_loop, last)
   Shortcut { shape, offset: distance_in_laps(shape.lead_in, target, shape.period).steps_left }
@@ -522,19 +555,39 @@ fn approach<T: Copy, Measure: Owned>(
   same: pure fn(T, T) -> Bool,
   measure: pure fn(T, T) -> Measure,
 ) -> Hare<T, Measure> {
+  proved require if shortcut is some(route) { lap_end(route) <= last }
+  spec stop = approach_end(start, last, shortcut, step, same)
+
+  claim stops_at(result, stop, start, step, same, measure)
+  claim stop.taken <= last and (stop.period > 0 or stop.at == last)
+  claim stop.taken == stop.at or (shortcut is some(route) and stop == shortcut_end(route))
+
+  // A loop that the sequence has leads to the target by the end of its first lap.
+  claim if shortcut is some(route) and has_loop(start, route.shape, step, same) {
+    ends_in_time(stop, route)
+  }
+
+  // No known loop, right or wrong, delays a search for long.
+  claim every shape: Cycle {
+    if is_lawful(step, same) and has_loop(start, shape, step, same) {
+      is_prompt(stop, shape, most_delay(shortcut, shape))
+    }
+  }
+
   route = shortcut else return search(start, last, step, same, measure)
   tried = follow(start, route, step, same, measure)
   if tried.lap is not none { return tried }
 
+  proof loops_from_any_step(start, tried.at, step, same)
+
   // The known loop was wrong. Searching on from here takes no step twice, so a limit of `target` is
   // still enough.
-  Hare { state, at, lap } = search(tried.state, last - tried.at, step, same, measure)
-  Hare { state, at: tried.at + at, lap }
+  search_on(tried.state, tried.at, last, step, same, measure)
 }
 
-// Runs the hare through a known lead-in and lap. If the lap closes, this returns the target's like,
-// which was passed on the way. The whole lap is run even so, because only its end can show that the
-// loop is real, and what a lap gains.
+// Runs the hare through a known lead-in and lap. If the lap closes, this returns the state in it
+// that's the same as the target's. The whole lap is run even so, because only its end can show that
+// the loop is real, and what a lap gains.
 fn follow<T: Copy, Measure: Owned>(
   start: T,
   shortcut: Shortcut,
@@ -542,24 +595,42 @@ fn follow<T: Copy, Measure: Owned>(
   same: pure fn(T, T) -> Bool,
   measure: pure fn(T, T) -> Measure,
 ) -> Hare<T, Measure> {
+  proved require lap_end(shortcut) <= Int.max_value()
+  spec stop = follow_end(start, shortcut, step, same)
+
+  claim stops_at(result, stop, start, step, same, measure)
+  claim ends_in_time(stop, shortcut)
+    or (stop == no_lap(lap_end(shortcut)) and not has_loop(start, shortcut.shape, step, same))
+  claim every shape: Cycle {
+    if is_lawful(step, same) and has_loop(start, shape, step, same) {
+      stop.taken <= 6 * latest_meeting(shape)
+        and (stop.taken > stop.at or stop.period <= shape.period)
+    }
+  }
+
   Cycle { lead_in, period } = shortcut.shape
+  proof {
+    loops_from_any_step(start, lead_in, step, same)
+    loops_from_any_step(start, lead_in + shortcut.offset, step, same)
+  }
+
   entry = run_to(start, 0, lead_in, step, same, measure)
   if entry.lap is not none { return entry }
 
-  landing = run_to(entry.state, entry.at, lead_in + shortcut.offset, step, same, measure)
+  landing_at = lead_in + shortcut.offset
+  landing = run_to(entry.state, lead_in, landing_at, step, same, measure)
   if landing.lap is not none { return landing }
 
-  end = run_to(landing.state, landing.at, lead_in + period, step, same, measure)
+  end = run_to(landing.state, landing_at, lead_in + period, step, same, measure)
   if end.lap is not none or not same(entry.state, end.state) { return end }
 
   lap = Lap { period, measured: measure(entry.state, end.state) }
-  Hare { state: landing.state, at: landing.at, lap }
+  Hare { state: landing.state, at: landing_at, lap }
 }
 
 // Runs the hare from `first`, which is the state at step `from`, to the step `to`. A known loop may
 // be far longer than the real one, so this stops early if it comes across that. It only looks in
-// the first half of the way, which leaves room to go round again to the target without passing
-// `to`.
+// the first half of the way, which leaves room to go round to the target without passing `to`.
 fn run_to<T: Copy, Measure: Owned>(
   take first: T,
   from: Count,
@@ -569,10 +640,72 @@ fn run_to<T: Copy, Measure: Owned>(
   measure: pure fn(T, T) -> Measure,
 ) -> Hare<T, Measure> {
   proved require from <= to
+  claim if result.lap is some(lap) { from <= result.at <= to - lap.period } else { result.at == to }
+  claim every start: T {
+    if identical(first, state_at(start, from, step)) {
+      stops_at(result, run_end(start, from, to, step, same), start, step, same, measure)
+    }
+  }
 
-  Hare { state, at, lap } = search(first, (to - from) / 2, step, same, measure)
-  if lap is not none { return Hare { state, at: from + at, lap } }
-  Hare { state: advance(state, to - from - at, step), at: to, lap: none }
+  claim every shape: Cycle {
+    if is_lawful(step, same) and has_loop(first, shape, step, same) {
+      result.at - from <= 2 * latest_meeting(shape) and (result.lap?.period else 0) <= shape.period
+    }
+  }
+
+  hare = search_on(first, from, from + (to - from) / 2, step, same, measure)
+  if hare.lap is not none { return hare }
+
+  prove every start: T {
+    identical(
+      state_at(state_at(start, hare.at, step), to - hare.at, step),
+      state_at(start, to, step),
+    )
+  } by {
+    steps_add_up(start, hare.at, to - hare.at, step)
+  }
+
+  Hare { state: advance(hare.state, to - hare.at, step), at: to, lap: none }
+}
+
+// The same as `search`, but `first` is the state at step `from`.
+fn search_on<T: Copy, Measure: Owned>(
+  take first: T,
+  from: Count,
+  last: Count,
+  step: pure fn(take T) -> T,
+  same: pure fn(T, T) -> Bool,
+  measure: pure fn(T, T) -> Measure,
+) -> Hare<T, Measure> {
+  proved require from <= last
+  spec period = result.lap?.period else 0
+
+  claim from + period <= result.at <= last and (period > 0 or result.at == last)
+  claim every start: T {
+    if identical(first, state_at(start, from, step)) {
+      stops_at(result, search_on_end(start, from, last, step, same), start, step, same, measure)
+    }
+  }
+
+  claim every shape: Cycle {
+    if is_lawful(step, same) and has_loop(first, shape, step, same) {
+      is_prompt(Stop { at: result.at, period, taken: result.at }, shape, from)
+    }
+  }
+
+  Hare { state, at, lap } = search(first, last - from, step, same, measure)
+  prove every start: T {
+    every more in 0..=at {
+      identical(
+        state_at(state_at(start, from, step), more, step),
+        state_at(start, from + more, step),
+      )
+    }
+  } by {
+    steps_add_up(start, from, more, step)
+  }
+
+  Hare { state, at: from + at, lap }
 }
 
 // Runs the hare until it has been round the loop, or has reached the step `last`.

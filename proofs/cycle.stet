@@ -222,6 +222,86 @@ proof fn laps_add_up<T>(
   }
 }
 
+// Where a hare stopped: the step of its state, the period or else 0, and the steps that it took.
+// Those only go past `at` if it took a shortcut.
+spec data Stop { at: Int, period: Int, taken: Int }
+
+spec fn no_lap(at: Int) -> Stop { Stop { at, period: 0, taken: at } }
+
+spec fn has_loop<T>(start: T, shape: Cycle, step: fn(take T) -> T, same: fn(T, T) -> Bool) -> Bool {
+  comes_back(start, shape.lead_in, shape.period, step, same)
+}
+
+// A sequence that begins further on has every loop that the whole one has.
+proof fn loops_from_any_step<T>(
+  start: T,
+  from: Int,
+  step: fn(take T) -> T,
+  same: fn(T, T) -> Bool,
+) {
+  require from >= 0
+  claim every shape: Cycle {
+    if is_lawful(step, same) and has_loop(start, shape, step, same) {
+      has_loop(state_at(start, from, step), shape, step, same)
+    }
+  } by {
+    keeps_coming_back(start, shape.lead_in, shape.period, from + shape.lead_in, step, same)
+    steps_add_up(start, from, shape.lead_in, step)
+    steps_add_up(start, from, shape.lead_in + shape.period, step)
+  }
+}
+
+// The hare has the state at that step. If it has a lap, that was closed by the last step it took.
+spec fn stops_at<T, Measure>(
+  hare: Hare<T, Measure>,
+  stop: Stop,
+  start: T,
+  step: fn(take T) -> T,
+  same: fn(T, T) -> Bool,
+  measure: fn(T, T) -> Measure,
+) -> Bool {
+  began = stop.taken - stop.period
+  hare.at == stop.at
+    and (hare.lap?.period else 0) == stop.period
+    and 0 <= began <= stop.at <= stop.taken
+    and identical(hare.state, state_at(start, stop.at, step))
+    and if hare.lap is some(lap) {
+      comes_back(start, began, stop.period, step, same)
+        and identical(
+          lap.measured,
+          measure(state_at(start, began, step), state_at(start, stop.taken, step)),
+        )
+    }
+}
+
+spec fn lap_end(shortcut: Shortcut) -> Int { shortcut.shape.lead_in + shortcut.shape.period }
+
+spec fn shortcut_end(shortcut: Shortcut) -> Stop {
+  Stop {
+    at: shortcut.shape.lead_in + shortcut.offset,
+    period: shortcut.shape.period,
+    taken: lap_end(shortcut),
+  }
+}
+
+// The hare took the shortcut, or came across a loop with a lap to spare.
+spec fn ends_in_time(stop: Stop, shortcut: Shortcut) -> Bool {
+  stop == shortcut_end(shortcut)
+    or (stop.period > 0 and stop.taken == stop.at and stop.at + stop.period <= lap_end(shortcut))
+}
+
+// The hare got no further than a search that began `delay` steps late.
+spec fn is_prompt(stop: Stop, shape: Cycle, delay: Int) -> Bool {
+  if stop.period == 0 { return stop.taken < delay + latest_meeting(shape) }
+  stop.taken <= delay + latest_meeting(shape)
+    and (stop.taken > stop.at or stop.period <= shape.period)
+}
+
+// A shortcut has three legs, and each is at most twice as long as a search.
+spec fn most_delay(shortcut: Shortcut?, shape: Cycle) -> Int {
+  if shortcut is some(route) { min(lap_end(route), 6 * latest_meeting(shape)) } else { 0 }
+}
+
 // The rest of this file works out just how each call ends, with no counters. It follows the code,
 // and is only here to show that a call with counters ends as the one without them does.
 
@@ -271,15 +351,83 @@ spec fn shape_found<T>(
   if comes_back(start, lead_in, period, step, same) { (lead_in, period) } else { none }
 }
 
+spec fn search_on_end<T>(
+  start: T,
+  from: Int,
+  last: Int,
+  step: fn(take T) -> T,
+  same: fn(T, T) -> Bool,
+) -> Stop {
+  (at, period) = search_end(state_at(start, from, step), 0, 0, last - from, step, same)
+  Stop { at: from + at, period, taken: from + at }
+}
+
+spec fn run_end<T>(
+  start: T,
+  from: Int,
+  to: Int,
+  step: fn(take T) -> T,
+  same: fn(T, T) -> Bool,
+) -> Stop {
+  stop = search_on_end(start, from, from + (to - from) / 2, step, same)
+  if stop.period > 0 { stop } else { no_lap(to) }
+}
+
+spec fn follow_end<T>(
+  start: T,
+  shortcut: Shortcut,
+  step: fn(take T) -> T,
+  same: fn(T, T) -> Bool,
+) -> Stop {
+  entry = run_end(start, 0, shortcut.shape.lead_in, step, same)
+  if entry.period > 0 { return entry }
+  landing = run_end(start, entry.at, entry.at + shortcut.offset, step, same)
+  if landing.period > 0 { return landing }
+  end = run_end(start, landing.at, lap_end(shortcut), step, same)
+  if end.period > 0 or not has_loop(start, shortcut.shape, step, same) { return end }
+  shortcut_end(shortcut)
+}
+
+spec fn approach_end<T>(
+  start: T,
+  last: Int,
+  shortcut: Shortcut?,
+  step: fn(take T) -> T,
+  same: fn(T, T) -> Bool,
+) -> Stop {
+  route = shortcut else return search_on_end(start, 0, last, step, same)
+  tried = follow_end(start, route, step, same)
+  if tried.period > 0 { tried } else { search_on_end(start, tried.at, last, step, same) }
+}
+
+spec fn shortcut_for(target: Int, last: Int, known_loop: Cycle?) -> Shortcut? {
+  shape = try known_loop
+  if shape.lead_in + shape.period > min(target, last) { return none }
+  Shortcut { shape, offset: (target - shape.lead_in) % shape.period }
+}
+
+spec fn hare_steps<T>(
+  start: T,
+  last: Int,
+  shortcut: Shortcut?,
+  step: fn(take T) -> T,
+  same: fn(T, T) -> Bool,
+) -> Int {
+  approach_end(start, last, shortcut, step, same).taken
+}
+
 // The step whose state a jump returns, or none if the limit is too low.
 spec fn landing_step<T>(
   start: T,
   target: Int,
   max_steps: Int,
+  known_loop: Cycle?,
   step: fn(take T) -> T,
   same: fn(T, T) -> Bool,
 ) -> Int? {
-  (at, period) = search_end(start, 0, 0, min(target, max_steps), step, same)
+  last = min(target, max_steps)
+  shortcut = shortcut_for(target, last, known_loop)
+  Stop { at, period, .. } = approach_end(start, last, shortcut, step, same)
   needed = if period > 0 { at + (target - at) % period } else { target }
   if needed <= max_steps { needed } else { none }
 }
