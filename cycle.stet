@@ -318,20 +318,20 @@ pub fn jump<T: Copy>(
 
   last = min(target, max_steps)
   shortcut = shortcut_to(target, last, known_loop)
-  Hare { state, at, lap } = approach(start, last, shortcut, step, same, measure_nothing)
+  Hare { state, at, taken, lap } = approach(start, last, shortcut, step, same, measure_nothing)
 
   // Whole laps of the loop change nothing.
   steps_left = if lap?.period is some(period) { (target - at) % period } else { target - at }
   proof {
     steps_add_up(start, at, steps_left, step)
     if is_lawful(step, same) and lap?.period is some(period) {
-      taken = hare_steps(start, last, shortcut, step, same)
       keeps_coming_back(start, taken - period, period, at, step, same)
       laps_change_nothing(start, at, period, target - at, step, same)
     }
   }
 
-  if steps_left > max_steps - at { fail GaveUp { max_steps } }
+  prove taken == at or steps_left == 0
+  if steps_left > max_steps - taken { fail GaveUp { max_steps } }
   advance(state, steps_left, step)
 }
 
@@ -363,19 +363,19 @@ pub fn jump_big<T: Copy>(
 
   // The target is beyond any limit, so only a loop can lead to it.
   shortcut = shortcut_to_big(target, max_steps, known_loop)
-  Hare { state, at, lap } = approach(start, max_steps, shortcut, step, same, measure_nothing)
+  Hare { state, at, taken, lap } = approach(start, max_steps, shortcut, step, same, measure_nothing)
   period = lap?.period else fail GaveUp { max_steps }
   Distance { steps_left, .. } = distance_in_laps(at, target, period)
   proof {
     steps_add_up(start, at, steps_left, step)
     if is_lawful(step, same) {
-      taken = hare_steps(start, max_steps, shortcut, step, same)
       keeps_coming_back(start, taken - period, period, at, step, same)
       laps_change_nothing(start, at, period, target.value() - at, step, same)
     }
   }
 
-  if steps_left > max_steps - at { fail GaveUp { max_steps } }
+  prove taken == at or steps_left == 0
+  if steps_left > max_steps - taken { fail GaveUp { max_steps } }
   advance(state, steps_left, step)
 }
 
@@ -423,7 +423,7 @@ pub fn jump_with_counters<T: Copy>(
   near = to_count(target)
   last = min(near else max_steps, max_steps)
   shortcut = shortcut_to_big(target, last, known_loop)
-  Hare { state, at, lap } = approach(start, last, shortcut, step, same, (before, after) => {
+  Hare { state, at, taken, lap } = approach(start, last, shortcut, step, same, (before, after) => {
     counters.map(counter => Change { before: counter(before), after: counter(after) })
   })
 
@@ -442,14 +442,14 @@ pub fn jump_with_counters<T: Copy>(
   }
 
   Distance { laps, steps_left } = distance_in_laps(at, target, period)
-  if steps_left > max_steps - at { fail GaveUp { max_steps } }
+  prove taken == at or steps_left == 0
+  if steps_left > max_steps - taken { fail GaveUp { max_steps } }
   landed = advance(state, steps_left, step)
 
   proof steps_add_up(start, at, steps_left, step)
   prove target.value() == at + steps_left + laps.value() * period
   prove changes.size == counters.size
   prove every index, counter in counters {
-    taken = hare_steps(start, last, shortcut, step, same)
     changes[index].before == counter(state_at(start, taken - period, step))
       and changes[index].after == counter(state_at(start, taken, step))
   }
@@ -467,12 +467,10 @@ pub fn jump_with_counters<T: Copy>(
   }
 
   prove every index, counter in counters {
-    taken = hare_steps(start, last, shortcut, step, same)
     if is_lawful(step, same) and gains_alike(start, taken + steps_left, step, same, counter) {
       readings[index].value() == reading_at(start, target.value(), step, same, counter)
     }
   } by {
-    taken = hare_steps(start, last, shortcut, step, same)
     reads_as_stepped(start, taken - period, step, same, counter)
     reads_as_stepped(start, taken, step, same, counter)
     reads_as_stepped(start, at + steps_left, step, same, counter)
@@ -540,8 +538,9 @@ fn shortcut_to_big(target: Nat, last: Count, known_loop: Cycle?) -> Shortcut? {
 }
 
 // The state at step `at`, from which a jump goes on. It has a lap if that state is in the loop, and
-// the loop has been seen to close.
-type Hare<T, Measure> { state: T, at: Count, lap: Lap<Measure>? }
+// the loop has been seen to close. `taken` counts the steps so far, which only a shortcut takes
+// past `at`.
+type Hare<T, Measure> { state: T, at: Count, taken: Count, lap: Lap<Measure>? }
 type Lap<Measure> { period: Period, measured: Measure }
 
 fn measure_nothing<T>(_before: T, _after: T) {}
@@ -559,6 +558,7 @@ fn approach<T: Copy, Measure: Owned>(
   spec stop = approach_end(start, last, shortcut, step, same)
 
   claim stops_at(result, stop, start, step, same, measure)
+  claim if succeeds { made_calls(result.taken, result.taken) } except [step, same, measure]
   claim stop.taken <= last and (stop.period > 0 or stop.at == last)
   claim stop.taken == stop.at or (shortcut is some(route) and stop == shortcut_end(route))
 
@@ -599,6 +599,7 @@ fn follow<T: Copy, Measure: Owned>(
   spec stop = follow_end(start, shortcut, step, same)
 
   claim stops_at(result, stop, start, step, same, measure)
+  claim if succeeds { made_calls(result.taken, result.taken) } except [step, same, measure]
   claim ends_in_time(stop, shortcut)
     or (stop == no_lap(lap_end(shortcut)) and not has_loop(start, shortcut.shape, step, same))
   claim every shape: Cycle {
@@ -622,10 +623,10 @@ fn follow<T: Copy, Measure: Owned>(
   if landing.lap is not none { return landing }
 
   end = run_to(landing.state, landing_at, lead_in + period, step, same, measure)
-  if end.lap is not none or not same(entry.state, end.state) { return end }
+  if end.lap is not none or not call_same(entry.state, end.state, same) { return end }
 
   lap = Lap { period, measured: measure(entry.state, end.state) }
-  Hare { state: landing.state, at: landing_at, lap }
+  Hare { state: landing.state, at: landing_at, taken: end.taken, lap }
 }
 
 // Runs the hare from `first`, which is the state at step `from`, to the step `to`. A known loop may
@@ -640,6 +641,10 @@ fn run_to<T: Copy, Measure: Owned>(
   measure: pure fn(T, T) -> Measure,
 ) -> Hare<T, Measure> {
   proved require from <= to
+  claim if succeeds {
+    made_calls(result.taken - from, min(result.taken - from, (to - from) / 2))
+  } except [step, same, measure]
+
   claim if result.lap is some(lap) { from <= result.at <= to - lap.period } else { result.at == to }
   claim every start: T {
     if identical(first, state_at(start, from, step)) {
@@ -665,7 +670,7 @@ fn run_to<T: Copy, Measure: Owned>(
     steps_add_up(start, hare.at, to - hare.at, step)
   }
 
-  Hare { state: advance(hare.state, to - hare.at, step), at: to, lap: none }
+  Hare { state: advance(hare.state, to - hare.at, step), at: to, taken: to, lap: none }
 }
 
 // The same as `search`, but `first` is the state at step `from`.
@@ -680,6 +685,11 @@ fn search_on<T: Copy, Measure: Owned>(
   proved require from <= last
   spec period = result.lap?.period else 0
 
+  claim if succeeds { made_calls(result.taken - from, result.taken - from) } except [
+    step,
+    same,
+    measure,
+  ]
   claim from + period <= result.at <= last and (period > 0 or result.at == last)
   claim every start: T {
     if identical(first, state_at(start, from, step)) {
@@ -693,7 +703,7 @@ fn search_on<T: Copy, Measure: Owned>(
     }
   }
 
-  Hare { state, at, lap } = search(first, last - from, step, same, measure)
+  Hare { state, at, lap, .. } = search(first, last - from, step, same, measure)
   prove every start: T {
     every more in 0..=at {
       identical(
@@ -705,7 +715,7 @@ fn search_on<T: Copy, Measure: Owned>(
     steps_add_up(start, from, more, step)
   }
 
-  Hare { state, at: from + at, lap }
+  Hare { state, at: from + at, taken: from + at, lap }
 }
 
 // Runs the hare until it has been round the loop, or has reached the step `last`.
@@ -722,8 +732,9 @@ fn search<T: Copy, Measure: Owned>(
 ) -> Hare<T, Measure> {
   spec start = old first
 
-  claim identical(result.state, state_at(start, result.at, step))
+  claim identical(result.state, state_at(start, result.at, step)) and result.taken == result.at
   claim (result.at, result.lap?.period else 0) == search_end(start, 0, 0, last, step, same)
+  claim if succeeds { made_calls(result.taken, result.taken) } except [step, same, measure]
   claim result.at <= last and (result.lap is not none or result.at == last)
   claim if result.lap?.period is some(period) {
     period <= result.at and comes_back(start, result.at - period, period, step, same)
@@ -774,30 +785,35 @@ fn search<T: Copy, Measure: Owned>(
       keeps_coming_back(start, shape.lead_in, shape.period, tortoise_at, step, same)
     }
 
-    hare = step(hare)
+    hare = call_step(hare, step)
     hare_at += 1
     gap = hare_at - tortoise_at
-    if same(tortoise, hare) {
+    if call_same(tortoise, hare, same) {
       proof if is_lawful(step, same) { first_gap_is_least(start, tortoise_at, gap, step, same) }
       lap = Lap { period: gap, measured: measure(tortoise, hare) }
-      return Hare { state: hare, at: hare_at, lap }
+      return Hare { state: hare, at: hare_at, taken: hare_at, lap }
     }
 
     if gap > tortoise_at { (tortoise, tortoise_at) = (hare, hare_at) }
   }
 
-  Hare { state: hare, at: hare_at, lap: none }
+  Hare { state: hare, at: hare_at, taken: hare_at, lap: none }
 }
 
 fn advance<T: Copy>(take start: T, steps: Count, step: pure fn(take T) -> T) -> T {
   claim identical(result, state_at(start, steps, step))
+  claim if succeeds { call_step.calls.size == steps and call_same.calls.size == 0 } except [step]
 
   var state = start
   for done in 0..steps {
     invariant identical(state, state_at(old start, done, step))
 
-    state = step(state)
+    state = call_step(state, step)
   }
 
   state
 }
+
+// A claim can't count the calls of a parameter, so a jump calls `step` and `same` through these.
+fn call_step<T>(take state: T, step: pure fn(take T) -> T) -> T { step(state) }
+fn call_same<T>(a: T, b: T, same: pure fn(T, T) -> Bool) -> Bool { same(a, b) }

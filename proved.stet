@@ -6,7 +6,7 @@
 import big { Nat }
 import ./cycle {
   Count, Counter, Cycle, CycleWithGains, GaveUp, Landing, comes_back, gains_alike, is_enough,
-  is_lawful, state_at,
+  is_enough_with, is_lawful, state_at,
 }
 
 pub port Unknown {
@@ -80,12 +80,110 @@ pub fn jump_with_counters(
   cycle.jump_with_counters(start, target, Unknown.step, Unknown.same, counters, max_steps)
 }
 
+spec fn length(shape: Cycle) -> Int { shape.lead_in + shape.period }
+
+// What a jump may cost if it's given `known_loop`, and the sequence has `shape`.
+spec fn most_calls(known_loop: Cycle, shape: Cycle) -> Int {
+  min(length(known_loop) + 4 * length(shape), 22 * length(shape))
+}
+
+// A jump with a known loop has too many loops for the prover to follow the port's calls through. So
+// its proofs count the calls of two helpers, and tests check that no call goes round those.
+spec fn helper_calls_at_most(limit: Int) -> Bool {
+  cycle.call_step.calls.size <= limit and cycle.call_same.calls.size <= limit
+}
+
+spec fn keeps_to_bounds(start: Int, limit: Int, known_loop: Cycle, shape: Cycle) -> Bool {
+  helper_calls_at_most(limit)
+    and (if has_loop(start, known_loop) { helper_calls_at_most(length(known_loop)) })
+    and (if has_loop(start, shape) { helper_calls_at_most(most_calls(known_loop, shape)) })
+}
+
+pub fn jump_with_known_loop(
+  start: Int,
+  target: Count,
+  max_steps: Count,
+  known_loop: Cycle,
+  shape: Cycle,
+) -> Int {
+  claim never panics
+  claim terminates
+  claim if succeeds or fails {
+    keeps_to_bounds(start, min(target, max_steps), known_loop, shape)
+  }
+
+  cycle.jump(start, target, Unknown.step, Unknown.same, max_steps, known_loop)
+}
+
+pub fn jump_big_with_known_loop(
+  start: Int,
+  target: Nat,
+  max_steps: Count,
+  known_loop: Cycle,
+  shape: Cycle,
+) -> Int {
+  claim never panics
+  claim terminates
+  claim if succeeds or fails {
+    keeps_to_bounds(start, min(target.value(), max_steps), known_loop, shape)
+  }
+
+  cycle.jump_big(start, target, Unknown.step, Unknown.same, max_steps, known_loop)
+}
+
+pub fn jump_with_counters_and_known_loop(
+  start: Int,
+  target: Nat,
+  counters: [Counter<Int>],
+  max_steps: Count,
+  known_loop: Cycle,
+  shape: Cycle,
+) -> Landing<Int> {
+  claim never panics
+  claim terminates
+  claim if succeeds or fails {
+    keeps_to_bounds(start, min(target.value(), max_steps), known_loop, shape)
+  }
+
+  cycle.jump_with_counters(
+    start, target, Unknown.step, Unknown.same, counters, max_steps, known_loop,
+  )
+}
+
+// The numbers are small, so that every generated call ends soon.
+pub fn jump_only_by_helpers(
+  start: Int,
+  target: Nat,
+  counters: [Counter<Int>],
+  max_steps: u8,
+  lead_in: u8,
+  period: u8,
+) {
+  tested claim if succeeds or fails {
+    Unknown.step.calls.size == cycle.call_step.calls.size
+      and Unknown.same.calls.size == cycle.call_same.calls.size
+  }
+
+  known_loop = Cycle { lead_in, period: Int(period) + 1 }
+
+  // This calls `jump`, if the target fits in an Int.
+  _ = cycle.jump_big(start, target, Unknown.step, Unknown.same, max_steps, known_loop) catch _ {}
+  _ = cycle.jump_with_counters(
+    start, target, Unknown.step, Unknown.same, counters, max_steps, known_loop,
+  )
+}
+
 // With states that own no memory, nothing is allocated, so no list of them can be growing.
-pub fn without_allocating(start: u8, target: Count, next: [u8; 256]) -> (Cycle, u8) {
+pub fn without_allocating(
+  start: u8,
+  target: Count,
+  next: [u8; 256],
+  known_loop: Cycle?,
+) -> (Cycle, u8) {
   claim never allocates
 
   shape = cycle.find(start, n => next[n], (a, b) => a == b)
-  (shape, cycle.jump(start, target, n => next[n], (a, b) => a == b))
+  (shape, cycle.jump(start, target, n => next[n], (a, b) => a == b, known_loop: known_loop))
 }
 
 // cycle.stet's claims all depend on its spec functions, so a slip in one of those could leave them
@@ -119,6 +217,23 @@ pub proof fn four_times_the_shape_is_enough(start: Int, max_steps: Count, shape:
   require max_steps >= 4 * (shape.lead_in + shape.period)
   claim comes_back(start, shape.lead_in, shape.period, Unknown.step, Unknown.same)
   claim is_enough(max_steps, start, Unknown.step, Unknown.same)
+}
+
+// Nor does `is_enough_with`, for a right loop or a wrong one.
+pub proof fn a_right_loop_needs_only_its_length(start: Int, max_steps: Count, known_loop: Cycle) {
+  require Unknown.same(state(start, known_loop.lead_in), state(start, length(known_loop)))
+  require max_steps >= length(known_loop)
+  claim is_enough_with(known_loop, max_steps, start, Unknown.step, Unknown.same)
+}
+
+pub proof fn any_loop_needs_only_the_most_calls(
+  start: Int,
+  max_steps: Count,
+  known_loop: Cycle,
+  shape: Cycle,
+) {
+  require has_loop(start, shape), max_steps >= most_calls(known_loop, shape)
+  claim is_enough_with(known_loop, max_steps, start, Unknown.step, Unknown.same)
 }
 
 // Nor does `gains_alike` ask more of a counter.
@@ -179,6 +294,19 @@ pub fn jump_big_by_equality(start: Int, target: Nat, max_steps: Count, shape: Cy
   }
 
   cycle.jump_big(start, target, Unknown.step, equal, max_steps)
+}
+
+// No known loop, however wrong, leads to a wrong state.
+pub fn jump_by_equality_with_known_loop(
+  start: Int,
+  target: Nat,
+  max_steps: Count,
+  known_loop: Cycle,
+) -> Int {
+  claim if succeeds { result == state(start, target.value()) }
+  claim if repeats(start, known_loop) and max_steps >= length(known_loop) { succeeds }
+
+  cycle.jump_big(start, target, Unknown.step, equal, max_steps, known_loop)
 }
 
 // With no `max_steps`, the limit is the largest Int. Each call has its own default.

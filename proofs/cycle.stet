@@ -262,6 +262,7 @@ spec fn stops_at<T, Measure>(
 ) -> Bool {
   began = stop.taken - stop.period
   hare.at == stop.at
+    and hare.taken == stop.taken
     and (hare.lap?.period else 0) == stop.period
     and 0 <= began <= stop.at <= stop.taken
     and identical(hare.state, state_at(start, stop.at, step))
@@ -272,6 +273,10 @@ spec fn stops_at<T, Measure>(
           measure(state_at(start, began, step), state_at(start, stop.taken, step)),
         )
     }
+}
+
+spec fn made_calls(steps: Int, most_comparisons: Int) -> Bool {
+  call_step.calls.size == steps and call_same.calls.size <= most_comparisons
 }
 
 spec fn lap_end(shortcut: Shortcut) -> Int { shortcut.shape.lead_in + shortcut.shape.period }
@@ -406,16 +411,6 @@ spec fn shortcut_for(target: Int, last: Int, known_loop: Cycle?) -> Shortcut? {
   Shortcut { shape, offset: (target - shape.lead_in) % shape.period }
 }
 
-spec fn hare_steps<T>(
-  start: T,
-  last: Int,
-  shortcut: Shortcut?,
-  step: fn(take T) -> T,
-  same: fn(T, T) -> Bool,
-) -> Int {
-  approach_end(start, last, shortcut, step, same).taken
-}
-
 // The step whose state a jump returns, or none if the limit is too low.
 spec fn landing_step<T>(
   start: T,
@@ -427,7 +422,7 @@ spec fn landing_step<T>(
 ) -> Int? {
   last = min(target, max_steps)
   shortcut = shortcut_for(target, last, known_loop)
-  Stop { at, period, .. } = approach_end(start, last, shortcut, step, same)
-  needed = if period > 0 { at + (target - at) % period } else { target }
-  if needed <= max_steps { needed } else { none }
+  Stop { at, period, taken } = approach_end(start, last, shortcut, step, same)
+  steps_left = if period > 0 { (target - at) % period } else { target - at }
+  if taken + steps_left <= max_steps { at + steps_left } else { none }
 }
