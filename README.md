@@ -36,7 +36,33 @@ demo/main.stet measures two small random number generators, and fast-forwards th
 - **A state** can be of any type that can be copied, and `start` is at step 0.
 - **`step`** and **`same`** have to be pure. `step` is handed its own state, so it can change a large one in place and return it.
 - **`same`** has to be an equivalence, and states that it calls the same have to step to states that it calls the same. Nothing checks that. `==` is usually right, but it fails for a NaN, and for a step that depends on a Map's order or tells 0.0 from -0.0. For floats, compare their `bits()`. `same` may ignore a part that doesn't affect the rest, such as a generation counter, but a jump then doesn't bring that part up to date. To know its value, use a counter.
-- **`max_steps`** is an optional last argument of each call, and limits how often `step` is called. Allow 4 × (lead-in + period). If the limit isn't enough, the call fails with `GaveUp`, which says nothing about whether there's a loop. With no limit and no loop, `find` keeps going, and a jump has to take every step to its `target`.
+- **`max_steps`** is an optional argument of each call, and limits how often `step` is called. Allow 4 × (lead-in + period), or just lead-in + period for a jump with a known loop. If the limit isn't enough, the call fails with `GaveUp`, which says nothing about whether there's a loop. With no limit and no loop, `find` keeps going, and a jump has to take every step to its `target`.
+
+## A loop that you already know
+Most of a jump's work is finding the loop. If you have the loop already, give it to any of the three jumps as `known_loop`, which is an optional argument after `max_steps`.
+
+    import big { Nat }
+    import me/cycle
+
+    fn double(n: Int) -> Int { n * 2 % 100 }
+    fn equal(a: Int, b: Int) -> Bool { a == b }
+
+    fn main() {
+      found = cycle.find(1, double, equal)
+      limit = found.lead_in + found.period
+      Console.print("{limit} steps are enough")  // 22 steps are enough
+
+      near = cycle.jump(1, 1_000_000_000_007, double, equal, max_steps: limit, known_loop: found)
+      Console.print("{near}")  // 28
+
+      googol = Nat.from_u64(10).pow(100)
+      far = cycle.jump_big(1, googol, double, equal, max_steps: limit, known_loop: found)
+      Console.print("{far}")  // 76
+    }
+
+- **A limit of lead-in + period is enough,** however far the target is. For a nearer target, so is `target`.
+- **You can write a loop out,** as in `cycle.Cycle { lead_in: 0, period: 65_536 }`, or build one from the two numbers that `find_with_counters` returns. The lead-in counts from this jump's `start`. A longer lead-in than the real one will do, and so will a multiple of the period.
+- **A wrong loop costs steps, but never gives a wrong answer.** Before a jump skips any lap, it runs one and checks that it closes. If it doesn't, the jump searches for the real loop without telling you, and gives up if that takes it past `max_steps`. It wastes no more than the lead-in + period that you gave, and takes at most 22 × the real lead-in + period in all.
 
 ## Counters
 Many sequences loop in shape while a number keeps growing, such as a score or a position. Leave that number out of `same`, and pass a counter that reads it.
@@ -65,7 +91,7 @@ Many sequences loop in shape while a number keeps growing, such as a score or a 
 - **A count inside the returned `state` is still out of date,** since it misses the laps that were skipped. Use `readings`.
 - **Two states that `same` calls the same have to gain the same amount in their next step.** Nothing checks that, and a counter that breaks it gets a wrong answer with no warning. For example, `dial.turns * dial.turns` gains 1 at angle 0 the first time round, and 9 the second time. At step 1,000,003 the jump says that it reads 10,000,009, and not 1,000,006,000,009.
 - **A counter** is a function from a state to an Int. It may start anywhere, go up or down, and read any part of the state. Pass a list of any length, and `gains` and `readings` keep its order. A list can't hold closures, so each is a named function, or a call such as `score(_, player)`.
-- **Gains and readings are exact,** however large. The count in your own state only has to fit for the steps that are really taken, which are at most 4 × (lead-in + period).
+- **Gains and readings are exact,** however large. The count in your own state only has to fit for the steps that are really taken, which are at most 4 × (lead-in + period), or as many as the section above gives for a known loop.
 - **Counters cost no steps.** A call gives up at just the limits where it would without them, and then returns no readings or gains.
 
 ## What's proved
@@ -73,26 +99,29 @@ The proofs are for Int states, and for any `step`, `same` and counters that alwa
 
 If `same` keeps to the rule above, as `==` on Ints does for every `step`:
 - From the lead-in on, every state comes back after one period. No state comes back sooner, and none before the lead-in ever does.
-- A jump lands where stepping does, in every part of the state that `same` compares.
-- If there's a loop, each call makes at most 4 × (lead-in + period) calls of `step`, and at most that many of `same`. It doesn't give up if `max_steps` is at least that.
+- A jump lands where stepping does, in every part of the state that `same` compares, even if its known loop is wrong.
+- If there's a loop, each call with no known loop makes at most 4 × (lead-in + period) calls of `step`, and at most that many of `same`. It doesn't give up if `max_steps` is at least that.
+- With a known loop that the sequence has, the same goes for that loop's lead-in + period. With any other, it goes for that plus 4 × the real lead-in + period, or for 22 × the real one if that's less.
 
 If a counter keeps to its rule too:
-- A jump's reading is the one that stepping gets to. If the counter would outgrow an Int on the way, it only has to keep to its rule for the first 4 × (lead-in + period) steps. The reading is then its first one plus the gains of all the steps, where each gains what it did when its state was first seen.
+- A jump's reading is the one that stepping gets to, with any known loop or none. If the counter would outgrow an Int on the way, it only has to keep to its rule for as many steps as the bounds above allow. The reading is then its first one plus the gains of all the steps, where each gains what it did when its state was first seen.
 - From the lead-in on, every lap changes the counter by its gain, for as long as it keeps to its rule.
 
 Whatever `same` and the counters do:
-- A call with counters gives up at just the same limits as the call without them. Otherwise it returns the same state, or the same lead-in and period, and one reading or gain for each counter.
+- A call with counters gives up at just the same limits as the call without them, given the same known loop or none. Otherwise it returns the same state, or the same lead-in and period, and one reading or gain for each counter.
 - Neither `step` nor `same` is called more than `max_steps` times. A jump calls neither more than `target` times, and doesn't give up if `max_steps` is at least `target`.
 - With no `max_steps`, the limit is the largest Int, so `jump` never gives up.
 - No call panics, unless `target` or `max_steps` is negative.
 - Every call ends, but perhaps only at its limit. The largest Int takes centuries to reach, so set `max_steps` if there may be no loop.
 
+With a known loop, the proofs count the calls of `step` and `same` that go through two one-line helpers. That a jump makes no others is only tested.
+
 Other types of state go through the same generic code, but whether your `same` keeps to the rule is up to you, and a larger state costs more to copy. The proofs of `jump_big` and `jump_with_counters` rely on `big`'s own claims about its arithmetic. Running out of memory isn't covered.
 
 ## What's only tested
 - A call with counters calls `step` exactly as often as the call without them. That's tested at every limit, on small loops.
-- A call holds at most three states besides `start`, counting the one that `step` is building. That's tested with large states under a memory limit. The compiler also checks that `find` and `jump` allocate nothing when the states are bytes.
-- A `step` that works in place doesn't cost a copy for each call. The state is copied at most 4 times, plus once for each binary digit of lead-in + period. Counters add no copy.
+- A call holds at most three states besides `start`, counting the one that `step` is building, or five with a known loop. That's tested with large states under a memory limit. The compiler also checks that `find` and `jump` allocate nothing when the states are bytes.
+- A `step` that works in place doesn't cost a copy for each call. The state is copied at most 4 times, plus once for each binary digit of lead-in + period, or four times that with a known loop. Counters add no copy.
 - The work between the calls of `step` and `same` is linear in lead-in + period, and for `jump_big` and `jump_with_counters` in the number of `target`'s digits. That's tested with loops of a million states and a `target` of 64 million bits, where quadratic work would run out of time.
 - A call gives up only if its limit is less than the steps that it takes with no limit.
 - In every call, states that own or borrow memory work as Ints do.
