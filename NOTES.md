@@ -23,5 +23,5 @@ A known loop is no such promise. The rules hold even if it's wrong, and rule 4 i
 - The limit counts every call of the step function, and is optional. With no `max_steps`, it's the largest Int.
 - Giving up returns no partial answer: no readings, and no period, even if the loop had been seen by then.
 - The package has no equality test of its own for floats or Maps. README.md's warning about `==` on those is enough.
-- A jump past the first lap of my known loop takes all of the lead-in plus the period, with or without counters, and gives up under a lower limit. It has to see the loop close (rule 2), and to measure a lap's gains (rules 6 and 8).
+- Given my sequence's loop, a jump past the first lap takes all of the lead-in plus the period, with or without counters, and gives up under a lower limit. It has to see the loop close (rule 2), and to measure a lap's gains (rules 6 and 8).
 - A known loop needn't be the smallest. A longer lead-in, or a multiple of the period, also describes my sequence, and the sum of the two that I gave is still enough.

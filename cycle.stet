@@ -317,7 +317,7 @@ pub fn jump<T: Copy>(
   }
 
   last = min(target, max_steps)
-  shortcut = shortcut_to(target, last, known_loop)
+  shortcut = shortcut_to(target, known_loop)
   Hare { state, at, taken, lap } = approach(start, last, shortcut, step, same, measure_nothing)
 
   // Whole laps of the loop change nothing.
@@ -362,7 +362,7 @@ pub fn jump_big<T: Copy>(
   if to_count(target) is some(near) { return jump(start, near, step, same, max_steps, known_loop) }
 
   // The target is beyond any limit, so only a loop can lead to it.
-  shortcut = shortcut_to_big(target, max_steps, known_loop)
+  shortcut = shortcut_to_big(target, known_loop)
   Hare { state, at, taken, lap } = approach(start, max_steps, shortcut, step, same, measure_nothing)
   period = lap?.period else fail GaveUp { max_steps }
   Distance { steps_left, .. } = distance_in_laps(at, target, period)
@@ -422,7 +422,7 @@ pub fn jump_with_counters<T: Copy>(
 
   near = to_count(target)
   last = min(near else max_steps, max_steps)
-  shortcut = shortcut_to_big(target, last, known_loop)
+  shortcut = shortcut_to_big(target, known_loop)
   Hare { state, at, taken, lap } = approach(start, last, shortcut, step, same, (before, after) => {
     counters.map(counter => Change { before: counter(before), after: counter(after) })
   })
@@ -515,25 +515,24 @@ fn distance_in_laps(at: Count, target: Nat, period: Period) -> Distance {
 // A known loop, and how far round it the target is.
 type Shortcut { shape: Cycle, offset: Count } where offset < shape.period
 
-// A known loop is only of use if its first lap ends by the step `last`.
-fn within_reach(known_loop: Cycle?, last: Count) -> Cycle? {
+// A known loop is only of use if its first lap ends by the step `target`. The limit has no say in
+// that, or else raising it could make a jump take a longer way and give up.
+fn within_reach(known_loop: Cycle?, target: Count) -> Cycle? {
   shape = try known_loop
-  if shape.period <= last - shape.lead_in { shape } else { none }
+  if shape.period <= target - shape.lead_in { shape } else { none }
 }
 
-fn shortcut_to(target: Count, last: Count, known_loop: Cycle?) -> Shortcut? {
-  proved require last <= target
-  claim result == shortcut_for(target, last, known_loop)
+fn shortcut_to(target: Count, known_loop: Cycle?) -> Shortcut? {
+  claim result == shortcut_for(target, known_loop)
 
-  shape = try within_reach(known_loop, last)
+  shape = try within_reach(known_loop, target)
   Shortcut { shape, offset: (target - shape.lead_in) % shape.period }
 }
 
-fn shortcut_to_big(target: Nat, last: Count, known_loop: Cycle?) -> Shortcut? {
-  proved require last <= target.value()
-  claim result == shortcut_for(target.value(), last, known_loop)
+fn shortcut_to_big(target: Nat, known_loop: Cycle?) -> Shortcut? {
+  claim result == shortcut_for(target.value(), known_loop)
 
-  shape = try within_reach(known_loop, last)
+  shape = try within_reach(known_loop, to_count(target) else no_limit)
   Shortcut { shape, offset: distance_in_laps(shape.lead_in, target, shape.period).steps_left }
 }
 
@@ -554,7 +553,7 @@ fn approach<T: Copy, Measure: Owned>(
   same: pure fn(T, T) -> Bool,
   measure: pure fn(T, T) -> Measure,
 ) -> Hare<T, Measure> {
-  proved require if shortcut is some(route) { lap_end(route) <= last }
+  proved require if shortcut is some(route) { lap_end(route) <= no_limit }
   spec stop = approach_end(start, last, shortcut, step, same)
 
   claim stops_at(result, stop, start, step, same, measure)
@@ -564,7 +563,7 @@ fn approach<T: Copy, Measure: Owned>(
 
   // A loop that the sequence has leads to the target by the end of its first lap.
   claim if shortcut is some(route) and has_loop(start, route.shape, step, same) {
-    ends_in_time(stop, route)
+    ends_in_time(stop, route) or (stop.period == 0 and last < lap_end(route))
   }
 
   // No known loop, right or wrong, delays a search for long.
@@ -575,13 +574,13 @@ fn approach<T: Copy, Measure: Owned>(
   }
 
   route = shortcut else return search(start, last, step, same, measure)
-  tried = follow(start, route, step, same, measure)
+  tried = follow(start, last, route, step, same, measure)
   if tried.lap is not none { return tried }
 
   proof loops_from_any_step(start, tried.at, step, same)
 
-  // The known loop was wrong. Searching on from here takes no step twice, so a limit of `target` is
-  // still enough.
+  // The known loop was wrong, or there are no steps left. Searching on from here takes no step
+  // twice, so a limit of `target` is still enough.
   search_on(tried.state, tried.at, last, step, same, measure)
 }
 
@@ -590,17 +589,20 @@ fn approach<T: Copy, Measure: Owned>(
 // the loop is real, and what a lap gains.
 fn follow<T: Copy, Measure: Owned>(
   start: T,
+  last: Count,
   shortcut: Shortcut,
   step: pure fn(take T) -> T,
   same: pure fn(T, T) -> Bool,
   measure: pure fn(T, T) -> Measure,
 ) -> Hare<T, Measure> {
-  proved require lap_end(shortcut) <= Int.max_value()
-  spec stop = follow_end(start, shortcut, step, same)
+  proved require lap_end(shortcut) <= no_limit
+  spec stop = follow_end(start, last, shortcut, step, same)
 
   claim stops_at(result, stop, start, step, same, measure)
   claim if succeeds { made_calls(result.taken, result.taken) } except [step, same, measure]
+  claim stop.taken <= last
   claim ends_in_time(stop, shortcut)
+    or (stop == no_lap(last) and last < lap_end(shortcut))
     or (stop == no_lap(lap_end(shortcut)) and not has_loop(start, shortcut.shape, step, same))
   claim every shape: Cycle {
     if is_lawful(step, same) and has_loop(start, shape, step, same) {
@@ -610,45 +612,54 @@ fn follow<T: Copy, Measure: Owned>(
   }
 
   Cycle { lead_in, period } = shortcut.shape
+  (landing_at, end_at) = (lead_in + shortcut.offset, lead_in + period)
   proof {
     loops_from_any_step(start, lead_in, step, same)
-    loops_from_any_step(start, lead_in + shortcut.offset, step, same)
+    loops_from_any_step(start, landing_at, step, same)
   }
 
-  entry = run_to(start, 0, lead_in, step, same, measure)
-  if entry.lap is not none { return entry }
+  // A leg only ends short if it has found the real loop, or has no steps left.
+  entry = run_to(start, 0, lead_in, last, step, same, measure)
+  if entry.at < lead_in { return entry }
 
-  landing_at = lead_in + shortcut.offset
-  landing = run_to(entry.state, lead_in, landing_at, step, same, measure)
-  if landing.lap is not none { return landing }
+  landing = run_to(entry.state, lead_in, landing_at, last, step, same, measure)
+  if landing.at < landing_at { return landing }
 
-  end = run_to(landing.state, landing_at, lead_in + period, step, same, measure)
-  if end.lap is not none or not call_same(entry.state, end.state, same) { return end }
+  end = run_to(landing.state, landing_at, end_at, last, step, same, measure)
+  if end.at < end_at or not call_same(entry.state, end.state, same) { return end }
 
   lap = Lap { period, measured: measure(entry.state, end.state) }
-  Hare { state: landing.state, at: landing_at, taken: end.taken, lap }
+  Hare { state: landing.state, at: landing_at, taken: end_at, lap }
 }
 
-// Runs the hare from `first`, which is the state at step `from`, to the step `to`. A known loop may
-// be far longer than the real one, so this stops early if it comes across that. It only looks in
-// the first half of the way, which leaves room to go round to the target without passing `to`.
+// Runs the hare from `first`, which is the state at step `from`, to the step `to`, but not past
+// `last`. A known loop may be far longer than the real one, so this stops early if it comes across
+// that. It only looks in the first half of the way, which leaves room to go round to the target
+// without passing `to`.
 fn run_to<T: Copy, Measure: Owned>(
   take first: T,
   from: Count,
   to: Count,
+  last: Count,
   step: pure fn(take T) -> T,
   same: pure fn(T, T) -> Bool,
   measure: pure fn(T, T) -> Measure,
 ) -> Hare<T, Measure> {
-  proved require from <= to
+  proved require from <= min(to, last)
   claim if succeeds {
     made_calls(result.taken - from, min(result.taken - from, (to - from) / 2))
   } except [step, same, measure]
 
-  claim if result.lap is some(lap) { from <= result.at <= to - lap.period } else { result.at == to }
+  claim from <= result.at <= last
+  claim if result.lap is some(lap) {
+    result.at + lap.period <= to
+  } else {
+    result.at == min(to, last)
+  }
+
   claim every start: T {
     if identical(first, state_at(start, from, step)) {
-      stops_at(result, run_end(start, from, to, step, same), start, step, same, measure)
+      stops_at(result, run_end(start, from, to, last, step, same), start, step, same, measure)
     }
   }
 
@@ -658,19 +669,20 @@ fn run_to<T: Copy, Measure: Owned>(
     }
   }
 
-  hare = search_on(first, from, from + (to - from) / 2, step, same, measure)
+  hare = search_on(first, from, min(from + (to - from) / 2, last), step, same, measure)
   if hare.lap is not none { return hare }
 
+  at = min(to, last)
   prove every start: T {
     identical(
-      state_at(state_at(start, hare.at, step), to - hare.at, step),
-      state_at(start, to, step),
+      state_at(state_at(start, hare.at, step), at - hare.at, step),
+      state_at(start, at, step),
     )
   } by {
-    steps_add_up(start, hare.at, to - hare.at, step)
+    steps_add_up(start, hare.at, at - hare.at, step)
   }
 
-  Hare { state: advance(hare.state, to - hare.at, step), at: to, taken: to, lap: none }
+  Hare { state: advance(hare.state, at - hare.at, step), at, taken: at, lap: none }
 }
 
 // The same as `search`, but `first` is the state at step `from`.

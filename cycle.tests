@@ -890,6 +890,20 @@ test "a jump with a wrong loop keeps to its limit, and gives up only when it has
   expect needed <= known_loop.lead_in + known_loop.period + 4 * (shape.lead_in + shape.period)
 }
 
+test "whatever loop a jump is given, its limit only decides where it gives up" {
+  target = each(9, 1001)
+  for shape in small_loops(3) {
+    for known_loop in small_loops(14) {
+      (landed, needed) =
+        outcome(() => jump(0, target, n => Counted.next(shape, n), equal, known_loop: known_loop))
+      for limit in 0..=needed + 30 {
+        limited = outcome(() => jump(0, target, n => next_in(shape, n), equal, limit, known_loop)).0
+        expect limited == if limit < needed { none } else { landed }
+      }
+    }
+  }
+}
+
 test "a known loop doesn't make a sequence loop" {
   expect jump(0, 1000, n => n + 1, equal, known_loop: doubling_loop) == 1000
   expect jump_big(0, power(10, 30), n => n + 1, equal, 1000, doubling_loop) fails GaveUp {

@@ -371,25 +371,27 @@ spec fn run_end<T>(
   start: T,
   from: Int,
   to: Int,
+  last: Int,
   step: fn(take T) -> T,
   same: fn(T, T) -> Bool,
 ) -> Stop {
-  stop = search_on_end(start, from, from + (to - from) / 2, step, same)
-  if stop.period > 0 { stop } else { no_lap(to) }
+  stop = search_on_end(start, from, min(from + (to - from) / 2, last), step, same)
+  if stop.period > 0 { stop } else { no_lap(min(to, last)) }
 }
 
 spec fn follow_end<T>(
   start: T,
+  last: Int,
   shortcut: Shortcut,
   step: fn(take T) -> T,
   same: fn(T, T) -> Bool,
 ) -> Stop {
-  entry = run_end(start, 0, shortcut.shape.lead_in, step, same)
-  if entry.period > 0 { return entry }
-  landing = run_end(start, entry.at, entry.at + shortcut.offset, step, same)
-  if landing.period > 0 { return landing }
-  end = run_end(start, landing.at, lap_end(shortcut), step, same)
-  if end.period > 0 or not has_loop(start, shortcut.shape, step, same) { return end }
+  entry = run_end(start, 0, shortcut.shape.lead_in, last, step, same)
+  if entry.at < shortcut.shape.lead_in { return entry }
+  landing = run_end(start, entry.at, entry.at + shortcut.offset, last, step, same)
+  if landing.at < entry.at + shortcut.offset { return landing }
+  end = run_end(start, landing.at, lap_end(shortcut), last, step, same)
+  if end.at < lap_end(shortcut) or not has_loop(start, shortcut.shape, step, same) { return end }
   shortcut_end(shortcut)
 }
 
@@ -401,13 +403,13 @@ spec fn approach_end<T>(
   same: fn(T, T) -> Bool,
 ) -> Stop {
   route = shortcut else return search_on_end(start, 0, last, step, same)
-  tried = follow_end(start, route, step, same)
+  tried = follow_end(start, last, route, step, same)
   if tried.period > 0 { tried } else { search_on_end(start, tried.at, last, step, same) }
 }
 
-spec fn shortcut_for(target: Int, last: Int, known_loop: Cycle?) -> Shortcut? {
+spec fn shortcut_for(target: Int, known_loop: Cycle?) -> Shortcut? {
   shape = try known_loop
-  if shape.lead_in + shape.period > min(target, last) { return none }
+  if shape.lead_in + shape.period > min(target, no_limit) { return none }
   Shortcut { shape, offset: (target - shape.lead_in) % shape.period }
 }
 
@@ -421,7 +423,7 @@ spec fn landing_step<T>(
   same: fn(T, T) -> Bool,
 ) -> Int? {
   last = min(target, max_steps)
-  shortcut = shortcut_for(target, last, known_loop)
+  shortcut = shortcut_for(target, known_loop)
   Stop { at, period, taken } = approach_end(start, last, shortcut, step, same)
   steps_left = if period > 0 { (target - at) % period } else { target - at }
   if taken + steps_left <= max_steps { at + steps_left } else { none }
