@@ -269,6 +269,8 @@ fn find_loop<T: Copy, Measure: Owned>(
   while not same(behind, ahead) {
     invariant identical(behind, state_at(start, lead_in, step))
     invariant identical(ahead, state_at(start, lead_in + period, step))
+
+    // Each pass takes two steps, and never goes over the limit.
     invariant steps_taken == at + period + 2 * lead_in and steps_taken <= max_steps
     invariant lead_in_end(start, lead_in, period, most_lead_in, step, same)
       == lead_in_end(start, 0, period, most_lead_in, step, same)
