@@ -29,3 +29,45 @@ NOTES.md has these as rules.
 3. The limit stays optional.
 4. The limit counts every call of `step`, and giving up returns no partial answer.
 5. A jump may take time in proportion to its target's digits.
+
+## 2027-01-06: independent review, after known loops were added
+One bug was found, a crash with large arrays. No call gave a wrong answer. The package was tried from a separate program that imports both it and its version from before the ticket (dfe748f), mostly in an optimized build.
+
+### Bug: under `stet run`, a jump over an 8 MB array now crashes, even with no known loop
+The state is a grid of a million Ints, which the step changes in place.
+
+    import me/cycle
+
+    type Grid = [Int; 1_000_000]
+
+    fn next(take grid: Grid) -> Grid {
+      grid[0] = grid[0] * 2 % 100
+      grid
+    }
+
+    fn equal(a: Grid, b: Grid) -> Bool { a == b }
+
+    fn main() {
+      start: Grid = [1; 1_000_000]
+      landed = cycle.jump(start, 1_000_000_000_007, next, equal)
+      Console.print("{landed[0]}")
+    }
+
+- **The right answer** is 28, which the same program prints under `stet run` with the version from before the ticket. The ticket says that calls with no known loop keep their answers. SPEC.md allows a state of any type, and README.md says that this call holds only three besides the start.
+- **What it did:** it stopped inside the package with `stopped: Depth`, "The recursion is too deep, or a memory limit left too little stack."
+- **A known loop makes it crash on smaller grids.** With 640,000 Ints the program prints 28. Add `known_loop: cycle.Cycle { lead_in: 2, period: 20 }`, which is the right loop, and it stops in the same way.
+- **How far it reaches:** both programs print 28 after `stet build`, and the first jump passes under `stet test`. A List of a million Ints works in all three, with the known loop. With an array of 3,000,000 Ints, `stet build` refuses the jump as `frame-too-large` if it has the known loop, and builds it if it doesn't.
+
+### What else was tried
+- Every lead-in up to 8 and period up to 9, with every known lead-in up to 29 and period up to 30, to steps 0 to 74 and beyond 10^100. That's 5.8 million cases, against stepping, for each jump that takes the target, with two counters and only the limit that the README says is enough.
+- 224,000 cases with lead-ins and periods around 128 and 1,024, and targets around 2^63 and 2^64 and beyond. The known loops were right, off by one, multiples, and up to the largest Int in either number or both.
+- 1.8 million cases with no known loop, against the version from before the ticket. The states, the readings and the limits at which they give up are the same. On a period of 2^28, the times are within about 5%.
+- On that period, a jump takes 0.75 s with the right loop, 1.75 s with none, 1.8 s with a million times the period, and 2.5 s with a period that's one short.
+- Known loops with states that are an optional, a float, a Text, a borrowed Str, a Set and a Nat.
+- Memory: with Lists of 100 MB, a jump peaks at 400 MB with no known loop, and at most 600 MB with a right or a wrong one, counting the start.
+- A loop saved as JSON and read back. A period of 0 or a negative lead-in is refused as it's read.
+- The README's examples.
+
+### For the owner to decide
+1. **Should a jump say that its known loop was wrong?** This is NOTES.md's open question. A caller who doubles modulo 100, forgets the lead-in, and gives (0, 20) with a limit of 20 gets only `GaveUp`. Step 1,000,000,000,007 then needs a limit of 87, where it needs 67 with no known loop. With no limit, every such jump is just slower, and nothing says why.
+2. **May a wrong loop add more steps than its own lead-in + period?** The 16-bit generator of the ticket's case 4 reaches step 2^64 − 1 in 131,071 steps with no known loop. Given the wrong loop (0, 1), it gives up at a limit of 196,606, and needs 196,607. That's within the proved bounds, and the ticket doesn't cover wrong loops, so it isn't listed as a bug. But README.md said that a jump "wastes no more than the lead-in + period that you gave", which here is 1. This review changes it to the bound that's proved.
