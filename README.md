@@ -62,7 +62,7 @@ Most of a jump's work is finding the loop. If you have the loop already, give it
 
 - **A limit of lead-in + period is enough,** however far the target is. For a nearer target, so is `target`.
 - **You can write a loop out,** as in `cycle.Cycle { lead_in: 0, period: 65_536 }`, or build one from the two numbers that `find_with_counters` returns. The lead-in counts from this jump's `start`. A longer lead-in than the real one will do, and so will a multiple of the period.
-- **A wrong loop costs steps, but never gives a wrong answer.** Before a jump skips any lap, it runs one and checks that it closes. If it doesn't, the jump searches for the real loop without telling you, and gives up if that takes it past `max_steps`. It wastes no more than the lead-in + period that you gave, and takes at most 22 × the real lead-in + period in all.
+- **A wrong loop costs steps, but never gives a wrong answer.** Before a jump skips any lap, it runs one and checks that it closes. If it doesn't, the jump searches for the real loop without telling you, and gives up if that takes it past `max_steps`. To leave room for that, allow the lead-in + period that you gave plus 4 × the real (lead-in + period). It never needs more than 22 × the real one.
 
 ## Counters
 Many sequences loop in shape while a number keeps growing, such as a score or a position. Leave that number out of `same`, and pass a counter that reads it.
@@ -100,11 +100,17 @@ The proofs are for Int states, and for any `step`, `same` and counters that alwa
 If `same` keeps to the rule above, as `==` on Ints does for every `step`:
 - From the lead-in on, every state comes back after one period. No state comes back sooner, and none before the lead-in ever does.
 - A jump lands where stepping does, in every part of the state that `same` compares, even if its known loop is wrong.
-- If there's a loop, each call with no known loop makes at most 4 × (lead-in + period) calls of `step`, and at most that many of `same`. It doesn't give up if `max_steps` is at least that.
-- With a known loop that the sequence has, the same goes for that loop's lead-in + period. With any other, it goes for that plus 4 × the real lead-in + period, or for 22 × the real one if that's less.
+- If the sequence loops, neither `step` nor `same` is called more often than this table says, and a `max_steps` of that many is enough.
+
+| Known loop | Most calls |
+|-|-|
+| None | 4 × the real (lead-in + period) |
+| Right | The lead-in + period that you gave |
+| Wrong | Those two added together, or 22 × the real (lead-in + period) if that's less |
 
 If a counter keeps to its rule too:
-- A jump's reading is the one that stepping gets to, with any known loop or none. If the counter would outgrow an Int on the way, it only has to keep to its rule for as many steps as the bounds above allow. The reading is then its first one plus the gains of all the steps, where each gains what it did when its state was first seen.
+- A jump's reading is the one that stepping gets to, with any known loop or none.
+- If the count would outgrow an Int on the way, the reading is what it would be with room to grow, where each state gains what it did the first time round. The counter only has to keep to its rule for as many steps as the table says.
 - From the lead-in on, every lap changes the counter by its gain, for as long as it keeps to its rule.
 
 Whatever `same` and the counters do:
@@ -114,13 +120,15 @@ Whatever `same` and the counters do:
 - No call panics, unless `target` or `max_steps` is negative.
 - Every call ends, but perhaps only at its limit. The largest Int takes centuries to reach, so set `max_steps` if there may be no loop.
 
-With a known loop, the proofs count the calls of `step` and `same` that go through two one-line helpers. That a jump makes no others is only tested.
+With a known loop, the limits on how often `step` and `same` are called are only partly proved. A jump calls each from one place in its code, and the proofs count the calls made there. That it calls them from nowhere else is only tested.
 
-Other types of state go through the same generic code, but whether your `same` keeps to the rule is up to you, and a larger state costs more to copy. The proofs of `jump_big` and `jump_with_counters` rely on `big`'s own claims about its arithmetic. Running out of memory isn't covered.
+Other types of state go through the same generic code, but whether your `same` keeps to the rule is up to you, and a larger state costs more to copy. The proofs of `jump_big` and `jump_with_counters` rely on `big`'s own claims about its arithmetic.
+
+Running out of memory or stack isn't covered. A state that's a fixed-size array of 5 MB or more can crash a jump under `stet run` (see REVIEWS.md), so keep a large state in a List.
 
 ## What's only tested
 - A call with counters calls `step` exactly as often as the call without them. That's tested at every limit, on small loops.
-- A call holds at most three states besides `start`, counting the one that `step` is building, or five with a known loop. That's tested with large states under a memory limit. The compiler also checks that `find` and `jump` allocate nothing when the states are bytes.
+- A call holds at most three states besides `start`, counting the one that `step` is building, or five with a known loop. That's tested with large Lists under a memory limit. The compiler also checks that `find` and `jump` allocate nothing when the states are bytes.
 - A `step` that works in place doesn't cost a copy for each call. The state is copied at most 4 times, plus once for each binary digit of lead-in + period, or four times that with a known loop. Counters add no copy.
 - The work between the calls of `step` and `same` is linear in lead-in + period, and for `jump_big` and `jump_with_counters` in the number of `target`'s digits. That's tested with loops of a million states and a `target` of 64 million bits, where quadratic work would run out of time.
 - A call gives up only if its limit is less than the steps that it takes with no limit.
