@@ -71,3 +71,27 @@ The state is a grid of a million Ints, which the step changes in place.
 ### For the owner to decide
 1. **Should a jump say that its known loop was wrong?** This is NOTES.md's open question. A caller who doubles modulo 100, forgets the lead-in, and gives (0, 20) with a limit of 20 gets only `GaveUp`. Step 1,000,000,000,007 then needs a limit of 87, where it needs 67 with no known loop. With no limit, every such jump is just slower, and nothing says why.
 2. **May a wrong loop add more steps than its own lead-in + period?** The 16-bit generator of the ticket's case 4 reaches step 2^64 − 1 in 131,071 steps with no known loop. Given the wrong loop (0, 1), it gives up at a limit of 196,606, and needs 196,607. That's within the proved bounds, and the ticket doesn't cover wrong loops, so it isn't listed as a bug. But README.md said that a jump "wastes no more than the lead-in + period that you gave", which here is 1. This review changes it to the bound that's proved.
+
+## 2027-01-06: second review after known loops, of counters, other targets and the cost of `same`
+No new bug was found. The crash with an 8 MB array, above, still happens. The package was tried from a separate program that imports it.
+
+### What was tried
+- 200,000 random sequences against a model in Python, through a Python library that calls `find_with_counters` and `jump_with_counters`. Counters swung between the smallest and the largest Int, and targets had up to 700 bits. The known loops were right, wrong or absent, and each jump had only the limit that the README says is enough. 10,000 more, with inputs of up to 53 bits besides the target, ran as JavaScript and as Wasm.
+- Counters on a period of 2^32 + 15, to step 10^40, with the right loop, a wrong one and none.
+- A million counters, one for each cell of the state. The jump takes 0.15 s, and a quarter of that with a quarter as many cells.
+- Counters and known loops, against stepping, with states that are a Frozen edited in place, a Deque, a Map, a recursive variant, and a record that both owns and borrows memory. The start was never changed.
+- A state that grows to millions of links deep, a step that's itself a jump, and 16 tasks that jump from one Frozen start.
+- A ranged type, a Bool, an i128 and a tuple as states, and methods as the step and the counter.
+- Known answers: Life's diehard and pentadecathlon, Fibonacci numbers modulo 10^6, and Collatz from 27.
+- The time of a step that works in place on 64 KB, in an array and in a List. In an optimized build, both are about as fast as a plain loop. Under `stet run` the array is over 1,000 times slower, but so is the plain loop.
+- `stet release` of the package, and `stet prove deps` in the program that added it. Both pass.
+
+### For the owner to decide
+1. **Should a jump notice a counter that breaks its rule?** README.md and NOTES.md name this gap, but a high score falls into it easily, and a known loop can then turn a right reading into a wrong one.
+   - A token starts on square 0 and goes round squares 0 to 3. `same` compares the square, and a counter reads the highest square so far. At step 1,000 that's 3, and a jump with no known loop says so. Given the loop that `find` returns, (0, 4), it says 750, with no warning.
+   - With a best score of 100, and a score that starts at 0 and gains 1 in each step, a jump with no known loop says that the best at step 1,000 is 100, and not 1,000.
+
+   Running a second lap would catch the first case, but would break the ticket's limit of lead-in + period, and would still miss the second. The alternative is for README.md to warn against a highest or lowest value so far.
+2. **May a jump with the right loop still spend minutes in `same`?** The state is a List of a million zeros, the step adds 1 to its middle cell modulo 1,000,000, in place, and `same` is `==`. Given the right loop, (0, 1,000,000), a jump to step 1,000,000,000,007 rightly gives 7, but takes 150 s in an optimized build. Stepping round the whole lap by hand, and comparing once, takes 16 ms.
+
+   With a right loop of (0, 100,000), a jump to that step calls `same` 50,000 times, and a jump to step 99,999 calls it 99,999 times. The ticket's aim was to save the search, so a user may not expect that. It isn't listed as a bug, since the ticket only limits calls of `step`, README.md's table allows that many of `same`, and NOTES.md's rule 4 needs a jump to keep looking in case the loop that it was given is far too long. Is that protection worth this cost?
