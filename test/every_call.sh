@@ -1,7 +1,10 @@
 #!/bin/sh
-# Runs test/large/every_call.stet directly and optimized, since each lays out the stack in its own way.
+# Runs large/every_call.stet.in directly and optimized, as large_grid.sh does its program.
 set -eu
 
-stet run test/large/every_call.stet
-stet build test/large/every_call.stet -o tmp/every_call
+mkdir -p tmp
+cp test/large/every_call.stet.in tmp/every_call.stet
+
+stet run tmp/every_call.stet
+stet build tmp/every_call.stet -o tmp/every_call
 tmp/every_call
