@@ -258,13 +258,15 @@ fn find_loop<T: Copy, Measure: Owned>(
   claim shape_found(start, max_steps, step, same)
     == if succeeds { (result.shape.lead_in, result.shape.period) } else { none }
 
-  Hare { at, lap, .. } = search(start, max_steps, step, same, measure_nothing)
+  var ahead = copy start
+  Progress { at, lap, .. } = search(edit ahead, max_steps, step, same, measure_nothing)
   period = lap?.period else fail GaveUp { max_steps }
   if period > max_steps - at { fail GaveUp { max_steps } }
 
   // Two states that are a period apart are first the same where the loop begins.
-  var behind = copy start, ahead = advance(start, period, step), lead_in = 0
-  var steps_taken = at + period
+  ahead = start
+  advance(edit ahead, period, step)
+  var behind = copy start, lead_in = 0, steps_taken = at + period
   spec most_lead_in = (max_steps - steps_taken) / 2
   while not same(behind, ahead) {
     invariant identical(behind, state_at(start, lead_in, step))
@@ -277,8 +279,8 @@ fn find_loop<T: Copy, Measure: Owned>(
     invariant every earlier in 0..lead_in { not comes_back(start, earlier, period, step, same) }
 
     if max_steps - steps_taken < 2 { fail GaveUp { max_steps } }
-    behind = step(behind)
-    ahead = step(ahead)
+    step_once(edit behind, step)
+    step_once(edit ahead, step)
     lead_in += 1
     steps_taken += 2
   }
@@ -291,6 +293,10 @@ fn find_loop<T: Copy, Measure: Owned>(
 
   Loop { shape: Cycle { lead_in, period }, measured: measure(behind, ahead) }
 }
+
+// Each call of `step` takes stack for several states, which `find_loop` would otherwise hold all
+// through its search.
+fn step_once<T: Copy>(edit state: T, step: pure fn(take T) -> T) { call_step(edit state, step) }
 
 // Returns the state at step number `target`. It calls `step` at most 4 * (lead_in + period) times,
 // and fails if it would need more calls than `max_steps`. It never goes past `target`, so the
@@ -320,7 +326,8 @@ pub fn jump<T: Copy>(
 
   last = min(target, max_steps)
   shortcut = shortcut_to(target, known_loop)
-  Hare { state, at, taken, lap } = approach(start, last, shortcut, step, same, measure_nothing)
+  var state = copy start
+  Progress { at, taken, lap } = approach(edit state, last, shortcut, step, same, measure_nothing)
 
   // Whole laps of the loop change nothing.
   steps_left = if lap?.period is some(period) { (target - at) % period } else { target - at }
@@ -334,7 +341,8 @@ pub fn jump<T: Copy>(
 
   prove taken == at or steps_left == 0
   if steps_left > max_steps - taken { fail GaveUp { max_steps } }
-  advance(state, steps_left, step)
+  advance(edit state, steps_left, step)
+  state
 }
 
 // The same as `jump`, for a step number of any size, such as 10^100.
@@ -365,7 +373,9 @@ pub fn jump_big<T: Copy>(
 
   // The target is beyond any limit, so only a loop can lead to it.
   shortcut = shortcut_to_big(target, known_loop)
-  Hare { state, at, taken, lap } = approach(start, max_steps, shortcut, step, same, measure_nothing)
+  var state = copy start
+  Progress { at, taken, lap } =
+    approach(edit state, max_steps, shortcut, step, same, measure_nothing)
   period = lap?.period else fail GaveUp { max_steps }
   Distance { steps_left, .. } = distance_in_laps(at, target, period)
   proof {
@@ -378,7 +388,8 @@ pub fn jump_big<T: Copy>(
 
   prove taken == at or steps_left == 0
   if steps_left > max_steps - taken { fail GaveUp { max_steps } }
-  advance(state, steps_left, step)
+  advance(edit state, steps_left, step)
+  state
 }
 
 // The same as `jump_big`, with the same calls of `step`, but it also returns what each counter
@@ -425,8 +436,9 @@ pub fn jump_with_counters<T: Copy>(
   near = to_count(target)
   last = min(near else max_steps, max_steps)
   shortcut = shortcut_to_big(target, known_loop)
-  Hare { state, at, taken, lap } = approach(start, last, shortcut, step, same, (before, after) => {
-    counters.map(counter => Change { before: counter(before), after: counter(after) })
+  var state = copy start
+  Progress { at, taken, lap } = approach(edit state, last, shortcut, step, same, (from, to) => {
+    counters.map(counter => Change { before: counter(from), after: counter(to) })
   })
 
   Lap { period, measured: changes } = lap else {
@@ -446,7 +458,7 @@ pub fn jump_with_counters<T: Copy>(
   Distance { laps, steps_left } = distance_in_laps(at, target, period)
   prove taken == at or steps_left == 0
   if steps_left > max_steps - taken { fail GaveUp { max_steps } }
-  landed = advance(state, steps_left, step)
+  advance(edit state, steps_left, step)
 
   proof steps_add_up(start, at, steps_left, step)
   prove target.value() == at + steps_left + laps.value() * period
@@ -462,10 +474,10 @@ pub fn jump_with_counters<T: Copy>(
     invariant readings.size == index
     invariant every done in 0..index {
       readings[done].value()
-        == laps.value() * (changes[done].after - changes[done].before) + counters[done](landed)
+        == laps.value() * (changes[done].after - changes[done].before) + counters[done](state)
     }
 
-    readings.push(changes[index].times(laps).add_int(counter(landed)))
+    readings.push(changes[index].times(laps).add_int(counter(state)))
   }
 
   prove every index, counter in counters {
@@ -488,7 +500,7 @@ pub fn jump_with_counters<T: Copy>(
     reads_as_stepped(start, target.value(), step, same, counter)
   }
 
-  Landing { state: landed, readings }
+  Landing { state, readings }
 }
 
 // A counter's readings at the two ends of a lap.
@@ -538,27 +550,31 @@ fn shortcut_to_big(target: Nat, known_loop: Cycle?) -> Shortcut? {
   Shortcut { shape, offset: distance_in_laps(shape.lead_in, target, shape.period).steps_left }
 }
 
-// The state at step `at`, from which a jump goes on. It has a lap if that state is in the loop, and
-// the loop has been seen to close. `taken` counts the steps so far, which only a shortcut takes
-// past `at`.
-type Hare<T, Measure> { state: T, at: Count, taken: Count, lap: Lap<Measure>? }
+// The hare has the state at step `at`, from which a jump goes on. There's a lap if that state is in
+// the loop, and the loop has been seen to close. `taken` counts the steps so far, which only a
+// shortcut takes past `at`.
+//
+// The functions below move the hare with `edit`, and don't take or return it. A state may be a
+// large array, and an unoptimized build gives it new stack in each place that it's passed by value.
+type Progress<Measure> { at: Count, taken: Count, lap: Lap<Measure>? }
 type Lap<Measure> { period: Period, measured: Measure }
 
 fn measure_nothing<T>(_before: T, _after: T) {}
 
 // Runs the hare as `search` does, but tries the shortcut first.
 fn approach<T: Copy, Measure: Owned>(
-  start: T,
+  edit hare: T,
   last: Count,
   shortcut: Shortcut?,
   step: pure fn(take T) -> T,
   same: pure fn(T, T) -> Bool,
   measure: pure fn(T, T) -> Measure,
-) -> Hare<T, Measure> {
+) -> Progress<Measure> {
   proved require if shortcut is some(route) { lap_end(route) <= no_limit }
+  spec start = old hare
   spec stop = approach_end(start, last, shortcut, step, same)
 
-  claim stops_at(result, stop, start, step, same, measure)
+  claim stops_at(hare, result, stop, start, step, same, measure)
   claim if succeeds { made_calls(result.taken, result.taken) } except [step, same, measure]
   claim stop.taken <= last and (stop.period > 0 or stop.at == last)
   claim stop.taken == stop.at or (shortcut is some(route) and stop == shortcut_end(route))
@@ -575,32 +591,33 @@ fn approach<T: Copy, Measure: Owned>(
     }
   }
 
-  route = shortcut else return search(start, last, step, same, measure)
-  tried = follow(start, last, route, step, same, measure)
+  route = shortcut else return search(edit hare, last, step, same, measure)
+  tried = follow(edit hare, last, route, step, same, measure)
   if tried.lap is not none { return tried }
 
   proof loops_from_any_step(start, tried.at, step, same)
 
   // The known loop was wrong, or there are no steps left. Searching on from here takes no step
   // twice, so a limit of `target` is still enough.
-  search_on(tried.state, tried.at, last, step, same, measure)
+  search_on(edit hare, tried.at, last, step, same, measure)
 }
 
-// Runs the hare through a known lead-in and lap. If the lap closes, this returns the state in it
-// that's the same as the target's. The whole lap is run even so, because only its end can show that
-// the loop is real, and what a lap gains.
+// Runs the hare through a known lead-in and lap. If the lap closes, the hare is left with the state
+// in it that's the same as the target's. The whole lap is run even so, because only its end can
+// show that the loop is real, and what a lap gains.
 fn follow<T: Copy, Measure: Owned>(
-  start: T,
+  edit hare: T,
   last: Count,
   shortcut: Shortcut,
   step: pure fn(take T) -> T,
   same: pure fn(T, T) -> Bool,
   measure: pure fn(T, T) -> Measure,
-) -> Hare<T, Measure> {
+) -> Progress<Measure> {
   proved require lap_end(shortcut) <= no_limit
+  spec start = old hare
   spec stop = follow_end(start, last, shortcut, step, same)
 
-  claim stops_at(result, stop, start, step, same, measure)
+  claim stops_at(hare, result, stop, start, step, same, measure)
   claim if succeeds { made_calls(result.taken, result.taken) } except [step, same, measure]
   claim stop.taken <= last
   claim ends_in_time(stop, shortcut)
@@ -621,32 +638,34 @@ fn follow<T: Copy, Measure: Owned>(
   }
 
   // A leg only ends short if it has found the real loop, or has no steps left.
-  entry = run_to(start, 0, lead_in, last, step, same, measure)
+  entry = run_to(edit hare, 0, lead_in, last, step, same, measure)
   if entry.at < lead_in { return entry }
 
-  landing = run_to(entry.state, lead_in, landing_at, last, step, same, measure)
+  entry_state = copy hare
+  landing = run_to(edit hare, lead_in, landing_at, last, step, same, measure)
   if landing.at < landing_at { return landing }
 
-  end = run_to(landing.state, landing_at, end_at, last, step, same, measure)
-  if end.at < end_at or not call_same(entry.state, end.state, same) { return end }
+  landing_state = copy hare
+  end = run_to(edit hare, landing_at, end_at, last, step, same, measure)
+  if end.at < end_at or not call_same(entry_state, hare, same) { return end }
 
-  lap = Lap { period, measured: measure(entry.state, end.state) }
-  Hare { state: landing.state, at: landing_at, taken: end_at, lap }
+  lap = Lap { period, measured: measure(entry_state, hare) }
+  hare = landing_state
+  Progress { at: landing_at, taken: end_at, lap }
 }
 
-// Runs the hare from `first`, which is the state at step `from`, to the step `to`, but not past
-// `last`. A known loop may be far longer than the real one, so this stops early if it comes across
-// that. It only looks in the first half of the way, which leaves room to go round to the target
-// without passing `to`.
+// Runs the hare from the step `from` to the step `to`, but not past `last`. A known loop may be far
+// longer than the real one, so this stops early if it comes across that. It only looks in the first
+// half of the way, which leaves room to go round to the target without passing `to`.
 fn run_to<T: Copy, Measure: Owned>(
-  take first: T,
+  edit hare: T,
   from: Count,
   to: Count,
   last: Count,
   step: pure fn(take T) -> T,
   same: pure fn(T, T) -> Bool,
   measure: pure fn(T, T) -> Measure,
-) -> Hare<T, Measure> {
+) -> Progress<Measure> {
   proved require from <= min(to, last)
   claim if succeeds {
     made_calls(result.taken - from, min(result.taken - from, (to - from) / 2))
@@ -660,42 +679,43 @@ fn run_to<T: Copy, Measure: Owned>(
   }
 
   claim every start: T {
-    if identical(first, state_at(start, from, step)) {
-      stops_at(result, run_end(start, from, to, last, step, same), start, step, same, measure)
+    if identical(old hare, state_at(start, from, step)) {
+      stops_at(hare, result, run_end(start, from, to, last, step, same), start, step, same, measure)
     }
   }
 
   claim every shape: Cycle {
-    if is_lawful(step, same) and has_loop(first, shape, step, same) {
+    if is_lawful(step, same) and has_loop(old hare, shape, step, same) {
       result.at - from <= 2 * latest_meeting(shape) and (result.lap?.period else 0) <= shape.period
     }
   }
 
-  hare = search_on(first, from, min(from + (to - from) / 2, last), step, same, measure)
-  if hare.lap is not none { return hare }
+  searched = search_on(edit hare, from, min(from + (to - from) / 2, last), step, same, measure)
+  if searched.lap is not none { return searched }
 
   at = min(to, last)
   prove every start: T {
     identical(
-      state_at(state_at(start, hare.at, step), at - hare.at, step),
+      state_at(state_at(start, searched.at, step), at - searched.at, step),
       state_at(start, at, step),
     )
   } by {
-    steps_add_up(start, hare.at, at - hare.at, step)
+    steps_add_up(start, searched.at, at - searched.at, step)
   }
 
-  Hare { state: advance(hare.state, at - hare.at, step), at, taken: at, lap: none }
+  advance(edit hare, at - searched.at, step)
+  Progress { at, taken: at, lap: none }
 }
 
-// The same as `search`, but `first` is the state at step `from`.
+// The same as `search`, but the hare begins at step `from`.
 fn search_on<T: Copy, Measure: Owned>(
-  take first: T,
+  edit hare: T,
   from: Count,
   last: Count,
   step: pure fn(take T) -> T,
   same: pure fn(T, T) -> Bool,
   measure: pure fn(T, T) -> Measure,
-) -> Hare<T, Measure> {
+) -> Progress<Measure> {
   proved require from <= last
   spec period = result.lap?.period else 0
 
@@ -706,18 +726,19 @@ fn search_on<T: Copy, Measure: Owned>(
   ]
   claim from + period <= result.at <= last and (period > 0 or result.at == last)
   claim every start: T {
-    if identical(first, state_at(start, from, step)) {
-      stops_at(result, search_on_end(start, from, last, step, same), start, step, same, measure)
+    if identical(old hare, state_at(start, from, step)) {
+      stop = search_on_end(start, from, last, step, same)
+      stops_at(hare, result, stop, start, step, same, measure)
     }
   }
 
   claim every shape: Cycle {
-    if is_lawful(step, same) and has_loop(first, shape, step, same) {
+    if is_lawful(step, same) and has_loop(old hare, shape, step, same) {
       is_prompt(Stop { at: result.at, period, taken: result.at }, shape, from)
     }
   }
 
-  Hare { state, at, lap, .. } = search(first, last - from, step, same, measure)
+  Progress { at, lap, .. } = search(edit hare, last - from, step, same, measure)
   prove every start: T {
     every more in 0..=at {
       identical(
@@ -729,7 +750,7 @@ fn search_on<T: Copy, Measure: Owned>(
     steps_add_up(start, from, more, step)
   }
 
-  Hare { state, at: from + at, taken: from + at, lap }
+  Progress { at: from + at, taken: from + at, lap }
 }
 
 // Runs the hare until it has been round the loop, or has reached the step `last`.
@@ -738,15 +759,15 @@ fn search_on<T: Copy, Measure: Owned>(
 // Once the tortoise is in the loop and waits long enough, the hare comes round to it in one period.
 // `measure` is then called with both, so that the tortoise's state needn't outlive the search.
 fn search<T: Copy, Measure: Owned>(
-  take first: T,
+  edit hare: T,
   last: Count,
   step: pure fn(take T) -> T,
   same: pure fn(T, T) -> Bool,
   measure: pure fn(T, T) -> Measure,
-) -> Hare<T, Measure> {
-  spec start = old first
+) -> Progress<Measure> {
+  spec start = old hare
 
-  claim identical(result.state, state_at(start, result.at, step)) and result.taken == result.at
+  claim identical(hare, state_at(start, result.at, step)) and result.taken == result.at
   claim (result.at, result.lap?.period else 0) == search_end(start, 0, 0, last, step, same)
   claim if succeeds { made_calls(result.taken, result.taken) } except [step, same, measure]
   claim result.at <= last and (result.lap is not none or result.at == last)
@@ -755,7 +776,7 @@ fn search<T: Copy, Measure: Owned>(
   }
 
   claim if result.lap is some(lap) {
-    identical(lap.measured, measure(state_at(start, result.at - lap.period, step), result.state))
+    identical(lap.measured, measure(state_at(start, result.at - lap.period, step), hare))
   }
 
   claim every shape: Cycle {
@@ -770,8 +791,7 @@ fn search<T: Copy, Measure: Owned>(
     }
   }
 
-  var tortoise = copy first, tortoise_at = 0
-  var hare = first, hare_at = 0
+  var tortoise = copy hare, tortoise_at = 0, hare_at = 0
   while hare_at < last {
     invariant 0 <= tortoise_at <= hare_at <= min(last, 2 * tortoise_at)
     invariant identical(tortoise, state_at(start, tortoise_at, step))
@@ -799,35 +819,36 @@ fn search<T: Copy, Measure: Owned>(
       keeps_coming_back(start, shape.lead_in, shape.period, tortoise_at, step, same)
     }
 
-    hare = call_step(hare, step)
+    call_step(edit hare, step)
     hare_at += 1
     gap = hare_at - tortoise_at
     if call_same(tortoise, hare, same) {
       proof if is_lawful(step, same) { first_gap_is_least(start, tortoise_at, gap, step, same) }
       lap = Lap { period: gap, measured: measure(tortoise, hare) }
-      return Hare { state: hare, at: hare_at, taken: hare_at, lap }
+      return Progress { at: hare_at, taken: hare_at, lap }
     }
 
-    if gap > tortoise_at { (tortoise, tortoise_at) = (hare, hare_at) }
+    if gap > tortoise_at {
+      tortoise = hare
+      tortoise_at = hare_at
+    }
   }
 
-  Hare { state: hare, at: hare_at, taken: hare_at, lap: none }
+  Progress { at: hare_at, taken: hare_at, lap: none }
 }
 
-fn advance<T: Copy>(take start: T, steps: Count, step: pure fn(take T) -> T) -> T {
-  claim identical(result, state_at(start, steps, step))
+fn advance<T: Copy>(edit state: T, steps: Count, step: pure fn(take T) -> T) {
+  claim identical(state, state_at(old state, steps, step))
   claim if succeeds { call_step.calls.size == steps and call_same.calls.size == 0 } except [step]
 
-  var state = start
   for done in 0..steps {
-    invariant identical(state, state_at(old start, done, step))
+    invariant identical(state, state_at(old state, done, step))
 
-    state = call_step(state, step)
+    call_step(edit state, step)
   }
-
-  state
 }
 
 // A claim can't count the calls of a parameter, so a jump calls `step` and `same` through these.
-fn call_step<T>(take state: T, step: pure fn(take T) -> T) -> T { step(state) }
-fn call_same<T>(a: T, b: T, same: pure fn(T, T) -> Bool) -> Bool { same(a, b) }
+// They're inline so that they don't slow an unoptimized build.
+inline fn call_step<T: Copy>(edit state: T, step: pure fn(take T) -> T) { state = step(state) }
+inline fn call_same<T>(a: T, b: T, same: pure fn(T, T) -> Bool) -> Bool { same(a, b) }

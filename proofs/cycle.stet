@@ -253,7 +253,8 @@ proof fn loops_from_any_step<T>(
 
 // The hare has the state at that step. If it has a lap, that was closed by the last step it took.
 spec fn stops_at<T, Measure>(
-  hare: Hare<T, Measure>,
+  hare: T,
+  progress: Progress<Measure>,
   stop: Stop,
   start: T,
   step: fn(take T) -> T,
@@ -261,12 +262,12 @@ spec fn stops_at<T, Measure>(
   measure: fn(T, T) -> Measure,
 ) -> Bool {
   began = stop.taken - stop.period
-  hare.at == stop.at
-    and hare.taken == stop.taken
-    and (hare.lap?.period else 0) == stop.period
+  progress.at == stop.at
+    and progress.taken == stop.taken
+    and (progress.lap?.period else 0) == stop.period
     and 0 <= began <= stop.at <= stop.taken
-    and identical(hare.state, state_at(start, stop.at, step))
-    and if hare.lap is some(lap) {
+    and identical(hare, state_at(start, stop.at, step))
+    and if progress.lap is some(lap) {
       comes_back(start, began, stop.period, step, same)
         and identical(
           lap.measured,
