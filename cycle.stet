@@ -641,15 +641,23 @@ fn follow<T: Copy, Measure: Owned>(
   entry = run_to(edit hare, 0, lead_in, last, step, same, measure)
   if entry.at < lead_in { return entry }
 
-  entry_state = copy hare
-  landing = run_to(edit hare, lead_in, landing_at, last, step, same, measure)
-  if landing.at < landing_at { return landing }
+  // The hare waits here while copies of it run on. If it ran on itself, and left a copy that's only
+  // read, an optimized build could move that copy's Box to the stack, however large it is.
+  var landing_state = copy hare
+  landing = run_to(edit landing_state, lead_in, landing_at, last, step, same, measure)
+  if landing.at < landing_at {
+    hare = landing_state
+    return landing
+  }
 
-  landing_state = copy hare
-  end = run_to(edit hare, landing_at, end_at, last, step, same, measure)
-  if end.at < end_at or not call_same(entry_state, hare, same) { return end }
+  var end_state = copy landing_state
+  end = run_to(edit end_state, landing_at, end_at, last, step, same, measure)
+  if end.at < end_at or not call_same(hare, end_state, same) {
+    hare = end_state
+    return end
+  }
 
-  lap = Lap { period, measured: measure(entry_state, hare) }
+  lap = Lap { period, measured: measure(hare, end_state) }
   hare = landing_state
   Progress { at: landing_at, taken: end_at, lap }
 }

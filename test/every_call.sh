@@ -1,10 +1,11 @@
 #!/bin/sh
-# Runs large/every_call.stet.in directly and optimized, as large_grid.sh does its program.
+# Makes every call on large states, directly and optimized, as large_grid.sh does with its program.
 set -eu
 
 mkdir -p tmp
-cp test/large/every_call.stet.in tmp/every_call.stet
-
-stet run tmp/every_call.stet
-stet build tmp/every_call.stet -o tmp/every_call
-tmp/every_call
+for name in every_call on_the_heap; do
+  cp "test/large/$name.stet.in" "tmp/$name.stet"
+  stet run "tmp/$name.stet"
+  stet build "tmp/$name.stet" -o "tmp/$name"
+  "tmp/$name"
+done
