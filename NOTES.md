@@ -14,6 +14,7 @@
 8. Counters change neither the state, the lead-in and the period that I get, nor how many steps are taken.
 9. When I give a jump my sequence's loop, it takes no more steps than the lead-in plus the period.
 10. Giving it that loop changes no reading, and no part of the state that my equality test compares.
+11. Every call answers on an array of any size that README.md says will work, optimized or not.
 
 Rules 6 and 7 rest on my promise that two states that test as equal gain the same amount in their next step. Nothing checks it.
 

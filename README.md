@@ -94,6 +94,17 @@ Many sequences loop in shape while a number keeps growing, such as a score or a 
 - **Gains and readings are exact,** however large. The count in your own state only has to fit for the steps that are really taken, which are at most 4 × (lead-in + period), or as many as the section above gives for a known loop.
 - **Counters cost no steps.** A call gives up at just the limits where it would without them, and then returns no readings or gains.
 
+## Large states
+A fixed-size array is kept on the stack, even inside a record, and a call needs room there for several copies. These sizes are tested to work, both under `stet run` and in an optimized build, as native programs with the default stack.
+
+| Call | Ints in the state | Bytes |
+|-|-|-|
+| Any call with no known loop | 1,000,000 | 8,000,000 |
+| Any jump with a known loop, right or wrong | 640,000 | 5,120,000 |
+
+- **Your own variables share that stack.** Those sizes leave room for your `start`, the answer and one more state. Under `stet run`, a function keeps room for the answer of every jump that's written in it, so give each large jump a function of its own.
+- **Keep a larger state in a List,** or put its array in a Box. Both are on the heap, and are tested with 16,000,000 Ints. An array that's too large stops the program with "The recursion is too deep, or a memory limit left too little stack", or fails to build with `frame-too-large`.
+
 ## What's proved
 The proofs are for Int states, and for any `step`, `same` and counters that always return.
 
@@ -124,7 +135,7 @@ With a known loop, the limits on how often `step` and `same` are called are only
 
 Other types of state go through the same generic code, but whether your `same` keeps to the rule is up to you, and a larger state costs more to copy. The proofs of `jump_big` and `jump_with_counters` rely on `big`'s own claims about its arithmetic.
 
-Running out of memory or stack isn't covered. A state that's a fixed-size array of 5 MB or more can crash a jump under `stet run` (see REVIEWS.md), so keep a large state in a List.
+Running out of memory or stack isn't covered.
 
 ## What's only tested
 - A call with counters calls `step` exactly as often as the call without them. That's tested at every limit, on small loops.
@@ -132,6 +143,7 @@ Running out of memory or stack isn't covered. A state that's a fixed-size array 
 - A `step` that works in place doesn't cost a copy for each call. The state is copied at most 4 times, plus once for each binary digit of lead-in + period, or four times that with a known loop. Counters add no copy.
 - The work between the calls of `step` and `same` is linear in lead-in + period, and for `jump_big` and `jump_with_counters` in the number of `target`'s digits. That's tested with loops of a million states and a `target` of 64 million bits, where quadratic work would run out of time.
 - A call gives up only if its limit is less than the steps that it takes with no limit.
+- Every call answers on the sizes that are given under "Large states".
 - In every call, states that own or borrow memory work as Ints do.
 - An optimized build finds a period of 2^32, with no `max_steps`.
 - The examples above print what their comments say.
