@@ -90,6 +90,7 @@ Many sequences loop in shape while a number keeps growing, such as a score or a 
 
 - **A count inside the returned `state` is still out of date,** since it misses the laps that were skipped. Use `readings`.
 - **Two states that `same` calls the same have to gain the same amount in their next step.** Nothing checks that, and a counter that breaks it gets a wrong answer with no warning. For example, `dial.turns * dial.turns` gains 1 at angle 0 the first time round, and 9 the second time. At step 1,000,003 the jump says that it reads 10,000,009, and not 1,000,006,000,009.
+- **A highest or lowest value so far breaks that rule if `same` ignores it,** and may still pass small trials. Say that a token goes round squares 0 to 3, `same` compares the square, and a counter reads the highest square so far. At step 1,000 that's 3. A jump says so with no known loop, but says 750 with the right one. Such a counter is safe if `same` compares that value too. As always, `same` also has to compare whatever that value depends on, such as the score behind a high score.
 - **A counter** is a function from a state to an Int. It may start anywhere, go up or down, and read any part of the state. Pass a list of any length, and `gains` and `readings` keep its order. A list can't hold closures, so each is a named function, or a call such as `score(_, player)`.
 - **Gains and readings are exact,** however large. The count in your own state only has to fit for the steps that are really taken, which are at most 4 × (lead-in + period), or as many as the section above gives for a known loop.
 - **Counters cost no steps.** A call gives up at just the limits where it would without them, and then returns no readings or gains.

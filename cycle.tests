@@ -1103,3 +1103,40 @@ test "a jump with a known loop copes with a step number of 64 million bits" {
   is_exact = landing.readings == [target.to_integer()]
   expect landing.state.angle == 270 and is_exact
 }
+
+// A token that goes round squares 0 to 3, and remembers the highest so far.
+type Climber { square: Int, highest: Int }
+
+const new_climber = Climber { square: 0, highest: 0 }
+
+fn climbed(token: Climber) -> Climber {
+  square = (token.square + 1) % 4
+  Climber { square, highest: max(token.highest, square) }
+}
+
+fn same_square(a: Climber, b: Climber) -> Bool { a.square == b.square }
+fn highest(token: Climber) -> Int { token.highest }
+
+test "a highest value that the test ignores gets the readings that the README warns of" {
+  found = find(new_climber, climbed, same_square)
+  (known_loop, reading) = each((none, "3"), (some(found), "750"))
+  landing = jump_with_counters(
+    new_climber,
+    nat(1000),
+    climbed,
+    same_square,
+    [highest],
+    known_loop: known_loop,
+  )
+  expect landing.decimals() == [reading]
+}
+
+test "a highest value is read rightly if the test compares it too" {
+  expect find_with_counters(new_climber, climbed, equal, [highest])
+    == CycleWithGains { lead_in: 3, period: 4, gains: [0] }
+
+  known_loop = each(none, some(Cycle { lead_in: 3, period: 4 }))
+  landing =
+    jump_with_counters(new_climber, nat(1000), climbed, equal, [highest], known_loop: known_loop)
+  expect landing.state.square == 0 and landing.decimals() == ["3"]
+}
