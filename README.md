@@ -63,6 +63,7 @@ Most of a jump's work is finding the loop. If you have the loop already, give it
 - **A limit of lead-in + period is enough,** however far the target is. For a nearer target, so is `target`.
 - **You can write a loop out,** as in `cycle.Cycle { lead_in: 0, period: 65_536 }`, or build one from the two numbers that `find_with_counters` returns. The lead-in counts from this jump's `start`. A longer lead-in than the real one will do, and so will a multiple of the period.
 - **A wrong loop costs steps, but never gives a wrong answer.** Before a jump skips any lap, it runs one and checks that it closes. If it doesn't, the jump searches for the real loop without telling you, and gives up if that takes it past `max_steps`. To leave room for that, allow the lead-in + period that you gave plus 4 × the real (lead-in + period). It never needs more than 22 × the real one.
+- **A known loop saves steps, but a jump still compares states all along the way,** in case the loop that you gave is far too long. So a slow `same` makes a slow jump. Take a List of a million zeros, and a step that adds 1 to the middle cell, modulo 100,000. With the right loop and `==`, a jump to step 1,000,000,000,007 takes about 15 seconds. Have `same` look first at the part that's likeliest to differ, as in `a[middle] == b[middle] and a == b`, and it takes under 0.1 seconds.
 
 ## Counters
 Many sequences loop in shape while a number keeps growing, such as a score or a position. Leave that number out of `same`, and pass a counter that reads it.
