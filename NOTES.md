@@ -1,7 +1,7 @@
 # Notes
 
 ## Open questions
-- Should a jump tell me when my known loop is wrong? The ticket doesn't say what happens then. Rules 2 and 6 forbid a wrong answer, and a new kind of failure would change the calls that have no known loop. So for now the jump searches for the real loop, within my limit, and says nothing. That can take more steps than the lead-in plus the period that I gave.
+None. The two about a wrong known loop are settled, as the last two rules below.
 
 ## Rules that must always hold
 1. The lead-in and the period that I'm given describe my sequence, and no smaller ones do.
@@ -26,3 +26,5 @@ A known loop is no such promise. The rules hold even if it's wrong, and rule 4 i
 - The package has no equality test of its own for floats or Maps. README.md's warning about `==` on those is enough.
 - Given my sequence's loop, a jump past the first lap takes all of the lead-in plus the period, with or without counters, and gives up under a lower limit. It has to see the loop close (rule 2), and to measure a lap's gains (rules 6 and 8).
 - A known loop needn't be the smallest. A longer lead-in, or a multiple of the period, also describes my sequence, and the sum of the two that I gave is still enough.
+- A jump that's given a wrong loop goes on searching within my limit, and says nothing.
+- A wrong loop may add more steps than its own lead-in plus period, within the bounds that README.md gives.

@@ -95,3 +95,11 @@ No new bug was found. The crash with an 8 MB array, above, still happens. The pa
 2. **May a jump with the right loop still spend minutes in `same`?** The state is a List of a million zeros, the step adds 1 to its middle cell modulo 1,000,000, in place, and `same` is `==`. Given the right loop, (0, 1,000,000), a jump to step 1,000,000,000,007 rightly gives 7, but takes 150 s in an optimized build. Stepping round the whole lap by hand, and comparing once, takes 16 ms.
 
    With a right loop of (0, 100,000), a jump to that step calls `same` 50,000 times, and a jump to step 99,999 calls it 99,999 times. The ticket's aim was to save the search, so a user may not expect that. It isn't listed as a bug, since the ticket only limits calls of `step`, README.md's table allows that many of `same`, and NOTES.md's rule 4 needs a jump to keep looking in case the loop that it was given is far too long. Is that protection worth this cost?
+
+## 2027-01-07: the owner's decisions on the two reviews of known loops
+The crash with large arrays is fixed, and README.md gives the sizes that work.
+
+1. A jump that's given a wrong loop goes on searching within its limit, and says nothing.
+2. A wrong loop may add more steps than its own lead-in + period, within README.md's bounds.
+3. A jump doesn't try to notice a counter that breaks its rule. README.md warns against a highest or lowest value so far.
+4. The comparisons stay, and README.md gives their cost and the remedy.
