@@ -1140,3 +1140,55 @@ test "a highest value is read rightly if the test compares it too" {
     jump_with_counters(new_climber, nat(1000), climbed, equal, [highest], known_loop: known_loop)
   expect landing.state.square == 0 and landing.decimals() == ["3"]
 }
+
+fn collatz(number: Int) -> Int {
+  if number % 2 == 0 { number / 2 } else { 3 * number + 1 }
+}
+
+test "Collatz's sequence from 27 has a long lead-in and a short loop" {
+  found = find(27, collatz, equal)
+  expect found == Cycle { lead_in: 109, period: 3 }
+  expect jump(27, 77, collatz, equal) == 9232
+  expect jump_big(27, power(10, 100), collatz, equal, max_steps: 112, known_loop: found) == 4
+}
+
+test "finding the loop of the doubled numbers takes 75 steps" {
+  expect find(1, double, equal, max_steps: 74) fails GaveUp { max_steps: 74 }
+  expect find(1, double, equal, max_steps: 75) == Cycle { lead_in: 2, period: 20 }
+}
+
+test "a loop that was found from one start also serves from a later one" {
+  expect find(4, double, equal) == Cycle { lead_in: 0, period: 20 }
+  expect jump(4, 1_000_000_000_007, double, equal, 22, doubling_loop) == 12
+  expect jump(4, 1_000_000_000_007, double, equal, 21, doubling_loop) fails GaveUp { max_steps: 21 }
+}
+
+test "a jump over the doubled numbers takes 87 steps if its known loop leaves out the lead-in" {
+  known_loop = Cycle { lead_in: 0, period: 20 }
+  expect jump(1, 1_000_000_000_007, double, equal, 86, known_loop) fails GaveUp { max_steps: 86 }
+  expect jump(1, 1_000_000_000_007, double, equal, 87, known_loop) == 28
+}
+
+test "a loop that was found with counters serves a jump with them, or with none" {
+  found = find_with_counters(from_one, doubled, same_number, [total])
+  known_loop = Cycle { lead_in: found.lead_in, period: found.period }
+  target = power(10, 100)
+
+  landing = jump_with_counters(from_one, target, doubled, same_number, [total], 22, known_loop)
+  expect landing.state.number == 76
+  expect landing.readings == [power(10, 101).to_integer().mul_int(5).sub_int(125)]
+
+  uncounted = jump_with_counters(from_one, target, doubled, same_number, [], 22, known_loop)
+  expect uncounted.state.number == 76 and uncounted.readings.is_empty()
+}
+
+fn same_bits(a: F64, b: F64) -> Bool { a.bits() == b.bits() }
+
+fn past_zeros(number: F64) -> F64 {
+  if same_bits(number, 0.0) { -0.0 } else { 1.0 }
+}
+
+test "comparing a float's bits tells 0.0 from -0.0" {
+  expect find(0.0, past_zeros, same_bits) == Cycle { lead_in: 2, period: 1 }
+  expect jump(0.0, 2, past_zeros, same_bits) == 1.0
+}

@@ -3,7 +3,7 @@
 set -eu
 
 mkdir -p tmp
-for name in every_call on_the_heap; do
+for name in every_call on_the_heap life; do
   cp "test/large/$name.stet.in" "tmp/$name.stet"
   stet run "tmp/$name.stet"
   stet build "tmp/$name.stet" -o "tmp/$name"
