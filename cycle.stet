@@ -85,7 +85,7 @@ pub fn find<T: Copy>(
   claim shape_found(start, max_steps, step, same)
     == if succeeds { (result.lead_in, result.period) } else { none }
 
-  find_loop(start, step, same, max_steps, measure_nothing).shape
+  find_and_measure(start, step, same, max_steps, measure_nothing).shape
 }
 
 // The same as `find`, with the same calls of `step`, but it also returns each counter's gain.
@@ -114,9 +114,15 @@ pub fn find_with_counters<T: Copy>(
   claim shape_found(start, max_steps, step, same)
     == if succeeds { (result.lead_in, result.period) } else { none }
 
-  Loop { shape, measured: gains } = find_loop(start, step, same, max_steps, (before, after) => {
-    counters.map(counter => i128(counter(after)) - counter(before))
-  })
+  Loop { shape, measured: gains } = find_and_measure(
+    start,
+    step,
+    same,
+    max_steps,
+    (before, after) => {
+      counters.map(counter => i128(counter(after)) - counter(before))
+    },
+  )
 
   prove every counter in counters {
     every at: Count {
@@ -164,21 +170,27 @@ pub fn jump<T: Copy>(
   last = min(target, max_steps)
   shortcut = shortcut_to(target, known_loop)
   var state = copy start
-  Progress { at, taken, lap } = approach(edit state, last, shortcut, step, same, measure_nothing)
+  Progress { hare_at, steps_taken, lap } =
+    reach_loop(edit state, last, shortcut, step, same, measure_nothing)
 
   // Whole laps of the loop change nothing.
-  steps_left = if lap?.period is some(period) { (target - at) % period } else { target - at }
+  steps_left = if lap?.period is some(period) {
+    (target - hare_at) % period
+  } else {
+    target - hare_at
+  }
+
   proof {
-    steps_add_up(start, at, steps_left, step)
+    steps_add_up(start, hare_at, steps_left, step)
     if is_lawful(step, same) and lap?.period is some(period) {
-      keeps_coming_back(start, taken - period, period, at, step, same)
-      laps_change_nothing(start, at, period, target - at, step, same)
+      keeps_coming_back(start, steps_taken - period, period, hare_at, step, same)
+      laps_change_nothing(start, hare_at, period, target - hare_at, step, same)
     }
   }
 
-  prove taken == at or steps_left == 0
-  if steps_left > max_steps - taken { fail GaveUp { max_steps } }
-  advance(edit state, steps_left, step)
+  prove steps_taken == hare_at or steps_left == 0
+  if steps_left > max_steps - steps_taken { fail GaveUp { max_steps } }
+  call_step_times(edit state, steps_left, step)
   state
 }
 
@@ -211,21 +223,21 @@ pub fn jump_big<T: Copy>(
   // The target is beyond any limit, so only a loop can lead to it.
   shortcut = shortcut_to_big(target, known_loop)
   var state = copy start
-  Progress { at, taken, lap } =
-    approach(edit state, max_steps, shortcut, step, same, measure_nothing)
+  Progress { hare_at, steps_taken, lap } =
+    reach_loop(edit state, max_steps, shortcut, step, same, measure_nothing)
   period = lap?.period else fail GaveUp { max_steps }
-  Distance { steps_left, .. } = distance_in_laps(at, target, period)
+  Distance { steps_left, .. } = distance_in_laps(hare_at, target, period)
   proof {
-    steps_add_up(start, at, steps_left, step)
+    steps_add_up(start, hare_at, steps_left, step)
     if is_lawful(step, same) {
-      keeps_coming_back(start, taken - period, period, at, step, same)
-      laps_change_nothing(start, at, period, target.value() - at, step, same)
+      keeps_coming_back(start, steps_taken - period, period, hare_at, step, same)
+      laps_change_nothing(start, hare_at, period, target.value() - hare_at, step, same)
     }
   }
 
-  prove taken == at or steps_left == 0
-  if steps_left > max_steps - taken { fail GaveUp { max_steps } }
-  advance(edit state, steps_left, step)
+  prove steps_taken == hare_at or steps_left == 0
+  if steps_left > max_steps - steps_taken { fail GaveUp { max_steps } }
+  call_step_times(edit state, steps_left, step)
   state
 }
 
@@ -274,35 +286,42 @@ pub fn jump_with_counters<T: Copy>(
   last = min(near else max_steps, max_steps)
   shortcut = shortcut_to_big(target, known_loop)
   var state = copy start
-  Progress { at, taken, lap } = approach(edit state, last, shortcut, step, same, (from, to) => {
-    counters.map(counter => Change { before: counter(from), after: counter(to) })
-  })
+  Progress { hare_at, steps_taken, lap } = reach_loop(
+    edit state,
+    last,
+    shortcut,
+    step,
+    same,
+    (from, to) => {
+      counters.map(counter => Change { before: counter(from), after: counter(to) })
+    },
+  )
 
   Lap { period, measured: changes } = lap else {
-    if near != at { fail GaveUp { max_steps } }
+    if near != hare_at { fail GaveUp { max_steps } }
     prove every counter in counters {
-      if is_lawful(step, same) and gains_alike(start, at, step, same, counter) {
-        reading_at(start, at, step, same, counter) == counter(state)
+      if is_lawful(step, same) and gains_alike(start, hare_at, step, same, counter) {
+        reading_at(start, hare_at, step, same, counter) == counter(state)
       }
     } by {
-      reads_as_stepped(start, at, step, same, counter)
+      reads_as_stepped(start, hare_at, step, same, counter)
     }
 
     readings = counters.map(counter => Integer.from_int(counter(state)))
     return Landing { state, readings }
   }
 
-  Distance { laps, steps_left } = distance_in_laps(at, target, period)
-  prove taken == at or steps_left == 0
-  if steps_left > max_steps - taken { fail GaveUp { max_steps } }
-  advance(edit state, steps_left, step)
+  Distance { laps, steps_left } = distance_in_laps(hare_at, target, period)
+  prove steps_taken == hare_at or steps_left == 0
+  if steps_left > max_steps - steps_taken { fail GaveUp { max_steps } }
+  call_step_times(edit state, steps_left, step)
 
-  proof steps_add_up(start, at, steps_left, step)
-  prove target.value() == at + steps_left + laps.value() * period
+  proof steps_add_up(start, hare_at, steps_left, step)
+  prove target.value() == hare_at + steps_left + laps.value() * period
   prove changes.size == counters.size
   prove every index, counter in counters {
-    changes[index].before == counter(state_at(start, taken - period, step))
-      and changes[index].after == counter(state_at(start, taken, step))
+    changes[index].before == counter(state_at(start, steps_taken - period, step))
+      and changes[index].after == counter(state_at(start, steps_taken, step))
   }
 
   // Every lap that was skipped would have changed a counter as much as the one that was run.
@@ -318,14 +337,23 @@ pub fn jump_with_counters<T: Copy>(
   }
 
   prove every index, counter in counters {
-    if is_lawful(step, same) and gains_alike(start, taken + steps_left, step, same, counter) {
+    if is_lawful(step, same) and gains_alike(start, steps_taken + steps_left, step, same, counter) {
       readings[index].value() == reading_at(start, target.value(), step, same, counter)
     }
   } by {
-    reads_as_stepped(start, taken - period, step, same, counter)
-    reads_as_stepped(start, taken, step, same, counter)
-    reads_as_stepped(start, at + steps_left, step, same, counter)
-    laps_add_up(start, taken - period, period, at + steps_left, laps.value(), step, same, counter)
+    reads_as_stepped(start, steps_taken - period, step, same, counter)
+    reads_as_stepped(start, steps_taken, step, same, counter)
+    reads_as_stepped(start, hare_at + steps_left, step, same, counter)
+    laps_add_up(
+      start,
+      steps_taken - period,
+      period,
+      hare_at + steps_left,
+      laps.value(),
+      step,
+      same,
+      counter,
+    )
   }
 
   prove every counter in counters {

@@ -223,10 +223,10 @@ proof fn laps_add_up<T>(
 }
 
 // Where a hare stopped: the step of its state, the period or else 0, and the steps that it took.
-// Those only go past `at` if it took a shortcut.
-spec data Stop { at: Int, period: Int, taken: Int }
+// Those only go past `hare_at` if it took a shortcut.
+spec data Stop { hare_at: Int, period: Int, steps_taken: Int }
 
-spec fn no_lap(at: Int) -> Stop { Stop { at, period: 0, taken: at } }
+spec fn no_lap(at: Int) -> Stop { Stop { hare_at: at, period: 0, steps_taken: at } }
 
 spec fn has_loop<T>(start: T, shape: Cycle, step: fn(take T) -> T, same: fn(T, T) -> Bool) -> Bool {
   comes_back(start, shape.lead_in, shape.period, step, same)
@@ -261,17 +261,17 @@ spec fn stops_at<T, Measure>(
   same: fn(T, T) -> Bool,
   measure: fn(T, T) -> Measure,
 ) -> Bool {
-  began = stop.taken - stop.period
-  progress.at == stop.at
-    and progress.taken == stop.taken
+  began = stop.steps_taken - stop.period
+  progress.hare_at == stop.hare_at
+    and progress.steps_taken == stop.steps_taken
     and (progress.lap?.period else 0) == stop.period
-    and 0 <= began <= stop.at <= stop.taken
-    and identical(hare, state_at(start, stop.at, step))
+    and 0 <= began <= stop.hare_at <= stop.steps_taken
+    and identical(hare, state_at(start, stop.hare_at, step))
     and if progress.lap is some(lap) {
       comes_back(start, began, stop.period, step, same)
         and identical(
           lap.measured,
-          measure(state_at(start, began, step), state_at(start, stop.taken, step)),
+          measure(state_at(start, began, step), state_at(start, stop.steps_taken, step)),
         )
     }
 }
@@ -284,23 +284,25 @@ spec fn lap_end(shortcut: Shortcut) -> Int { shortcut.shape.lead_in + shortcut.s
 
 spec fn shortcut_end(shortcut: Shortcut) -> Stop {
   Stop {
-    at: shortcut.shape.lead_in + shortcut.offset,
+    hare_at: shortcut.shape.lead_in + shortcut.offset,
     period: shortcut.shape.period,
-    taken: lap_end(shortcut),
+    steps_taken: lap_end(shortcut),
   }
 }
 
 // The hare took the shortcut, or came across a loop with a lap to spare.
 spec fn ends_in_time(stop: Stop, shortcut: Shortcut) -> Bool {
   stop == shortcut_end(shortcut)
-    or (stop.period > 0 and stop.taken == stop.at and stop.at + stop.period <= lap_end(shortcut))
+    or (stop.period > 0
+      and stop.steps_taken == stop.hare_at
+      and stop.hare_at + stop.period <= lap_end(shortcut))
 }
 
 // The hare got no further than a search that began `delay` steps late.
 spec fn is_prompt(stop: Stop, shape: Cycle, delay: Int) -> Bool {
-  if stop.period == 0 { return stop.taken < delay + latest_meeting(shape) }
-  stop.taken <= delay + latest_meeting(shape)
-    and (stop.taken > stop.at or stop.period <= shape.period)
+  if stop.period == 0 { return stop.steps_taken < delay + latest_meeting(shape) }
+  stop.steps_taken <= delay + latest_meeting(shape)
+    and (stop.steps_taken > stop.hare_at or stop.period <= shape.period)
 }
 
 // A shortcut has three legs, and each is at most twice as long as a search.
@@ -312,7 +314,7 @@ spec fn most_delay(shortcut: Shortcut?, shape: Cycle) -> Int {
 // and is only here to show that a call with counters ends as the one without them does.
 
 // The step where a search stops, and the period or else 0.
-spec fn search_end<T>(
+spec fn stop_of_search<T>(
   start: T,
   tortoise_at: Int,
   hare_at: Int,
@@ -326,7 +328,7 @@ spec fn search_end<T>(
   gap = hare_at + 1 - tortoise_at
   if comes_back(start, tortoise_at, gap, step, same) { return (hare_at + 1, gap) }
   waits_at = if gap > tortoise_at { hare_at + 1 } else { tortoise_at }
-  search_end(start, waits_at, hare_at + 1, last, step, same)
+  stop_of_search(start, waits_at, hare_at + 1, last, step, same)
 }
 
 // Where the walk that measures the lead-in stops, if it may go as far as `last`.
@@ -351,24 +353,24 @@ spec fn shape_found<T>(
   step: fn(take T) -> T,
   same: fn(T, T) -> Bool,
 ) -> (Int, Int)? {
-  (at, period) = search_end(start, 0, 0, max_steps, step, same)
+  (at, period) = stop_of_search(start, 0, 0, max_steps, step, same)
   if period == 0 or at + period > max_steps { return none }
   lead_in = lead_in_end(start, 0, period, (max_steps - at - period) / 2, step, same)
   if comes_back(start, lead_in, period, step, same) { (lead_in, period) } else { none }
 }
 
-spec fn search_on_end<T>(
+spec fn stop_of_search_from<T>(
   start: T,
   from: Int,
   last: Int,
   step: fn(take T) -> T,
   same: fn(T, T) -> Bool,
 ) -> Stop {
-  (at, period) = search_end(state_at(start, from, step), 0, 0, last - from, step, same)
-  Stop { at: from + at, period, taken: from + at }
+  (at, period) = stop_of_search(state_at(start, from, step), 0, 0, last - from, step, same)
+  Stop { hare_at: from + at, period, steps_taken: from + at }
 }
 
-spec fn run_end<T>(
+spec fn stop_of_leg<T>(
   start: T,
   from: Int,
   to: Int,
@@ -376,36 +378,39 @@ spec fn run_end<T>(
   step: fn(take T) -> T,
   same: fn(T, T) -> Bool,
 ) -> Stop {
-  stop = search_on_end(start, from, min(from + (to - from) / 2, last), step, same)
+  stop = stop_of_search_from(start, from, min(from + (to - from) / 2, last), step, same)
   if stop.period > 0 { stop } else { no_lap(min(to, last)) }
 }
 
-spec fn follow_end<T>(
+spec fn stop_of_known_loop<T>(
   start: T,
   last: Int,
   shortcut: Shortcut,
   step: fn(take T) -> T,
   same: fn(T, T) -> Bool,
 ) -> Stop {
-  entry = run_end(start, 0, shortcut.shape.lead_in, last, step, same)
-  if entry.at < shortcut.shape.lead_in { return entry }
-  landing = run_end(start, entry.at, entry.at + shortcut.offset, last, step, same)
-  if landing.at < entry.at + shortcut.offset { return landing }
-  end = run_end(start, landing.at, lap_end(shortcut), last, step, same)
-  if end.at < lap_end(shortcut) or not has_loop(start, shortcut.shape, step, same) { return end }
+  entry = stop_of_leg(start, 0, shortcut.shape.lead_in, last, step, same)
+  if entry.hare_at < shortcut.shape.lead_in { return entry }
+  landing = stop_of_leg(start, entry.hare_at, entry.hare_at + shortcut.offset, last, step, same)
+  if landing.hare_at < entry.hare_at + shortcut.offset { return landing }
+  end = stop_of_leg(start, landing.hare_at, lap_end(shortcut), last, step, same)
+  if end.hare_at < lap_end(shortcut) or not has_loop(start, shortcut.shape, step, same) {
+    return end
+  }
+
   shortcut_end(shortcut)
 }
 
-spec fn approach_end<T>(
+spec fn stop_of_reach_loop<T>(
   start: T,
   last: Int,
   shortcut: Shortcut?,
   step: fn(take T) -> T,
   same: fn(T, T) -> Bool,
 ) -> Stop {
-  route = shortcut else return search_on_end(start, 0, last, step, same)
-  tried = follow_end(start, last, route, step, same)
-  if tried.period > 0 { tried } else { search_on_end(start, tried.at, last, step, same) }
+  route = shortcut else return stop_of_search_from(start, 0, last, step, same)
+  tried = stop_of_known_loop(start, last, route, step, same)
+  if tried.period > 0 { tried } else { stop_of_search_from(start, tried.hare_at, last, step, same) }
 }
 
 spec fn shortcut_for(target: Int, known_loop: Cycle?) -> Shortcut? {
@@ -425,7 +430,7 @@ spec fn landing_step<T>(
 ) -> Int? {
   last = min(target, max_steps)
   shortcut = shortcut_for(target, known_loop)
-  Stop { at, period, taken } = approach_end(start, last, shortcut, step, same)
-  steps_left = if period > 0 { (target - at) % period } else { target - at }
-  if taken + steps_left <= max_steps { at + steps_left } else { none }
+  Stop { hare_at, period, steps_taken } = stop_of_reach_loop(start, last, shortcut, step, same)
+  steps_left = if period > 0 { (target - hare_at) % period } else { target - hare_at }
+  if steps_taken + steps_left <= max_steps { hare_at + steps_left } else { none }
 }
