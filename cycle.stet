@@ -119,9 +119,7 @@ pub fn find_with_counters<T: Copy>(
     step,
     same,
     max_steps,
-    (before, after) => {
-      counters.map(counter => i128(counter(after)) - counter(before))
-    },
+    (before, after) => { gains_between(before, after, counters) },
   )
 
   prove every counter in counters {
@@ -292,12 +290,10 @@ pub fn jump_with_counters<T: Copy>(
     shortcut,
     step,
     same,
-    (from, to) => {
-      counters.map(counter => Change { before: counter(from), after: counter(to) })
-    },
+    (before, after) => gains_between(before, after, counters),
   )
 
-  Lap { period, measured: changes } = lap else {
+  Lap { period, measured: gains } = lap else {
     if near != hare_at { fail GaveUp { max_steps } }
     prove every counter in counters {
       if is_lawful(step, same) and gains_alike(start, hare_at, step, same, counter) {
@@ -318,42 +314,15 @@ pub fn jump_with_counters<T: Copy>(
 
   proof steps_add_up(start, hare_at, steps_left, step)
   prove target.value() == hare_at + steps_left + laps.value() * period
-  prove changes.size == counters.size
-  prove every index, counter in counters {
-    changes[index].before == counter(state_at(start, steps_taken - period, step))
-      and changes[index].after == counter(state_at(start, steps_taken, step))
-  }
+  spec (began, landed) = (steps_taken - period, hare_at + steps_left)
 
-  // Every lap that was skipped would have changed a counter as much as the one that was run.
-  var readings = List<Integer>()
-  for index, counter in counters {
-    invariant readings.size == index
-    invariant every done in 0..index {
-      readings[done].value()
-        == laps.value() * (changes[done].after - changes[done].before) + counters[done](state)
-    }
-
-    readings.push(changes[index].times(laps).add_int(counter(state)))
-  }
-
+  readings = readings_after_laps(state, counters, laps, gains)
   prove every index, counter in counters {
     if is_lawful(step, same) and gains_alike(start, steps_taken + steps_left, step, same, counter) {
       readings[index].value() == reading_at(start, target.value(), step, same, counter)
     }
   } by {
-    reads_as_stepped(start, steps_taken - period, step, same, counter)
-    reads_as_stepped(start, steps_taken, step, same, counter)
-    reads_as_stepped(start, hare_at + steps_left, step, same, counter)
-    laps_add_up(
-      start,
-      steps_taken - period,
-      period,
-      hare_at + steps_left,
-      laps.value(),
-      step,
-      same,
-      counter,
-    )
+    skipped_laps_add_up(start, began, period, landed, laps.value(), step, same, counter)
   }
 
   prove every counter in counters {

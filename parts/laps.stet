@@ -1,12 +1,6 @@
 // The arithmetic of skipping laps.
 part of cycle
 
-// A counter's readings at the two ends of a lap.
-type Change { before: Int, after: Int }
-
-// The difference may not fit in an Int, and `Integer.mul`'s recursion can't be proved not to panic.
-fn Change.times(self, laps: Integer) -> Integer { laps.mul_int(@after).sub(laps.mul_int(@before)) }
-
 fn to_count(number: Nat) -> Count? { Count.of(try number.to_u64()) }
 
 type Distance { laps: Integer, steps_left: Count }
@@ -23,3 +17,37 @@ fn distance_in_laps(at: Count, target: Nat, period: Period) -> Distance {
   steps_left = to_count(division.remainder) else panic("a remainder is less than the period")
   Distance { laps: division.quotient.to_integer(), steps_left }
 }
+
+inline fn gains_between<T>(before: T, after: T, counters: [Counter<T>]) -> List<i128> {
+  counters.map(counter => i128(counter(after)) - counter(before))
+}
+
+// What the counters would read if `state` went on for `laps` more laps, each with these `gains`.
+fn readings_after_laps<T>(
+  state: T,
+  counters: [Counter<T>],
+  laps: Integer,
+  gains: [i128],
+) -> List<Integer> {
+  proved require gains.size == counters.size and every gain in gains { is_difference_of_ints(gain) }
+  claim result.size == counters.size
+  claim every index, counter in counters {
+    result[index].value() == counter(state) + laps.value() * gains[index]
+  }
+
+  List.filled_by(counters.size, index => {
+    gain_over(laps, gains[index]).add_int(counters[index](state))
+  })
+}
+
+// This only multiplies by Ints, since `Integer.mul`'s recursion can't be proved not to panic.
+fn gain_over(laps: Integer, gain: i128) -> Integer {
+  proved require is_difference_of_ints(gain)
+  claim result.value() == laps.value() * gain
+
+  if Int.of(gain) is some(small) { return laps.mul_int(small) }
+  most = if gain > 0 { Int.max_value() } else { Int.min_value() }
+  laps.mul_int(most).sub(laps.mul_int(Int(most - gain)))
+}
+
+spec fn is_difference_of_ints(gain: Int) -> Bool { gain.abs() <= Int.max_value() - Int.min_value() }

@@ -222,6 +222,33 @@ proof fn laps_add_up<T>(
   }
 }
 
+// A jump ran one lap from the step `began`, and stopped at the step `landed`. Every lap that it
+// skipped would have changed a counter as much as the one that it ran.
+proof fn skipped_laps_add_up<T>(
+  start: T,
+  began: Int,
+  period: Int,
+  landed: Int,
+  laps: Int,
+  step: fn(take T) -> T,
+  same: fn(T, T) -> Bool,
+  counter: Counter<T>,
+) {
+  require is_lawful(step, same), 0 <= began <= landed, period >= 1, laps >= 0
+  require comes_back(start, began, period, step, same)
+  require gains_alike(start, max(began + period, landed), step, same, counter)
+
+  spec gain = counter(state_at(start, began + period, step)) - counter(state_at(start, began, step))
+
+  claim reading_at(start, landed + laps * period, step, same, counter)
+    == counter(state_at(start, landed, step)) + laps * gain
+
+  reads_as_stepped(start, began, step, same, counter)
+  reads_as_stepped(start, began + period, step, same, counter)
+  reads_as_stepped(start, landed, step, same, counter)
+  laps_add_up(start, began, period, landed, laps, step, same, counter)
+}
+
 // Where a hare stopped: the step of its state, the period or else 0, and the steps that it took.
 // Those only go past `hare_at` if it took a shortcut.
 spec data Stop { hare_at: Int, period: Int, steps_taken: Int }
