@@ -165,30 +165,8 @@ pub fn jump<T: Copy>(
     fails
   }
 
-  last = min(target, max_steps)
-  shortcut = shortcut_to(target, known_loop)
   var state = copy start
-  Progress { hare_at, steps_taken, lap } =
-    reach_loop(edit state, last, shortcut, step, same, measure_nothing)
-
-  // Whole laps of the loop change nothing.
-  steps_left = if lap?.period is some(period) {
-    (target - hare_at) % period
-  } else {
-    target - hare_at
-  }
-
-  proof {
-    steps_add_up(start, hare_at, steps_left, step)
-    if is_lawful(step, same) and lap?.period is some(period) {
-      keeps_coming_back(start, steps_taken - period, period, hare_at, step, same)
-      laps_change_nothing(start, hare_at, period, target - hare_at, step, same)
-    }
-  }
-
-  prove steps_taken == hare_at or steps_left == 0
-  if steps_left > max_steps - steps_taken { fail GaveUp { max_steps } }
-  call_step_times(edit state, steps_left, step)
+  _ = travel(edit state, target, step, same, max_steps, known_loop, measure_nothing)
   state
 }
 
@@ -216,26 +194,13 @@ pub fn jump_big<T: Copy>(
     fails
   }
 
+  // An Int's arithmetic is much faster than a Nat's, and allocates nothing.
   if to_count(target) is some(near) { return jump(start, near, step, same, max_steps, known_loop) }
 
-  // The target is beyond any limit, so only a loop can lead to it.
-  shortcut = shortcut_to_big(target, known_loop)
+  // These lines repeat `jump`'s. If both kinds of target shared this state, an optimized build
+  // would take more stack for a far one.
   var state = copy start
-  Progress { hare_at, steps_taken, lap } =
-    reach_loop(edit state, max_steps, shortcut, step, same, measure_nothing)
-  period = lap?.period else fail GaveUp { max_steps }
-  Distance { steps_left, .. } = distance_in_laps(hare_at, target, period)
-  proof {
-    steps_add_up(start, hare_at, steps_left, step)
-    if is_lawful(step, same) {
-      keeps_coming_back(start, steps_taken - period, period, hare_at, step, same)
-      laps_change_nothing(start, hare_at, period, target.value() - hare_at, step, same)
-    }
-  }
-
-  prove steps_taken == hare_at or steps_left == 0
-  if steps_left > max_steps - steps_taken { fail GaveUp { max_steps } }
-  call_step_times(edit state, steps_left, step)
+  _ = travel(edit state, target, step, same, max_steps, known_loop, measure_nothing)
   state
 }
 
@@ -250,6 +215,8 @@ pub fn jump_with_counters<T: Copy>(
   max_steps: Count = no_limit,
   known_loop: Cycle? = none,
 ) -> Landing<T> fails GaveUp {
+  spec stop = stop_of_jump(start, target.value(), max_steps, known_loop, step, same)
+
   claim if succeeds { result.readings.size == counters.size }
 
   // Each reading is the one that stepping gets to.
@@ -280,49 +247,37 @@ pub fn jump_with_counters<T: Copy>(
     fails
   }
 
-  near = to_count(target)
-  last = min(near else max_steps, max_steps)
-  shortcut = shortcut_to_big(target, known_loop)
   var state = copy start
-  Progress { hare_at, steps_taken, lap } = reach_loop(
-    edit state,
-    last,
-    shortcut,
-    step,
-    same,
-    (before, after) => gains_between(before, after, counters),
-  )
+  skipped = travel(edit state, target, step, same, max_steps, known_loop, (before, after) => {
+    gains_between(before, after, counters)
+  })
 
-  Lap { period, measured: gains } = lap else {
-    if near != hare_at { fail GaveUp { max_steps } }
-    prove every counter in counters {
-      if is_lawful(step, same) and gains_alike(start, hare_at, step, same, counter) {
-        reading_at(start, hare_at, step, same, counter) == counter(state)
-      }
-    } by {
-      reads_as_stepped(start, hare_at, step, same, counter)
-    }
-
-    readings = counters.map(counter => Integer.from_int(counter(state)))
-    return Landing { state, readings }
+  readings = if skipped is some(Skipped { laps, measured: gains }) {
+    readings_after_laps(state, counters, laps, gains)
+  } else {
+    counters.map(counter => Integer.from_int(counter(state)))
   }
 
-  Distance { laps, steps_left } = distance_in_laps(hare_at, target, period)
-  prove steps_taken == hare_at or steps_left == 0
-  if steps_left > max_steps - steps_taken { fail GaveUp { max_steps } }
-  call_step_times(edit state, steps_left, step)
+  prove identical(state, state_at(start, landed_at(stop, target.value()), step))
+  prove if skipped is some(Skipped { laps, measured: gains }) {
+    laps.value() == (target.value() - stop.hare_at) / stop.period
+      and every index, counter in counters {
+        gains[index] == closed_lap_gain(start, stop, step, counter)
+      }
+  }
 
-  proof steps_add_up(start, hare_at, steps_left, step)
-  prove target.value() == hare_at + steps_left + laps.value() * period
-  spec (began, landed) = (steps_taken - period, hare_at + steps_left)
-
-  readings = readings_after_laps(state, counters, laps, gains)
   prove every index, counter in counters {
-    if is_lawful(step, same) and gains_alike(start, steps_taken + steps_left, step, same, counter) {
-      readings[index].value() == reading_at(start, target.value(), step, same, counter)
+    readings[index].value() == reading_by_laps(start, target.value(), stop, step, counter)
+  }
+
+  prove every counter in counters {
+    steps = steps_in_all(stop, target.value())
+    if is_lawful(step, same) and gains_alike(start, steps, step, same, counter) {
+      reading_by_laps(start, target.value(), stop, step, counter)
+        == reading_at(start, target.value(), step, same, counter)
     }
   } by {
-    skipped_laps_add_up(start, began, period, landed, laps.value(), step, same, counter)
+    skipped_laps_add_up(start, target.value(), stop, step, same, counter)
   }
 
   prove every counter in counters {

@@ -1,22 +1,57 @@
 // The arithmetic of skipping laps.
 part of cycle
 
-fn to_count(number: Nat) -> Count? { Count.of(try number.to_u64()) }
+// The step that a jump goes to, which is an Int or a Nat. Each has its own arithmetic, so that
+// `jump` never builds a big number.
+trait Target {
+  // A count of laps. Only a jump with counters uses it, so an Int target has none.
+  type Laps: Owned
 
-type Distance { laps: Integer, steps_left: Count }
+  spec step_number(self) -> Int
 
-fn distance_in_laps(at: Count, target: Nat, period: Period) -> Distance {
-  proved require at <= target.value()
-  claim result.laps.value() == (target.value() - at) / period
-  claim result.steps_left == (target.value() - at) % period
+  // Returns none if it doesn't fit in an Int.
+  near(self) -> Count?
+    claim result == if @step_number() <= no_limit { @step_number() } else { none }
 
-  distance = target.checked_sub(Nat.from_u64(u64(at))) else panic("the target is still ahead")
-
-  // `div_rem` is no faster for so small a divisor, and its recursion can't be proved not to panic.
-  division = distance.long_div_rem(Nat.from_u64(u64(period))) else panic("a period isn't 0")
-  steps_left = to_count(division.remainder) else panic("a remainder is less than the period")
-  Distance { laps: division.quotient.to_integer(), steps_left }
+  // Splits the way from the step `at` into whole laps, and the steps that are left over.
+  distance_from(self, at: Count, period: Period) -> Distance<Self.Laps>
+    proved require at <= @step_number()
+    claim result.steps_left == (@step_number() - at) % period
 }
+
+type Distance<Laps> { laps: Laps, steps_left: Count }
+
+Count is Target {
+  Laps = ()
+
+  spec fn step_number(self) -> Int { self }
+  inline fn near(self) -> Count? { self }
+
+  inline fn distance_from(self, at: Count, period: Period) -> Distance<()> {
+    Distance { laps: (), steps_left: (self - at) % period }
+  }
+}
+
+Nat is Target {
+  Laps = Integer
+
+  spec fn step_number(self) -> Int { @value() }
+  inline fn near(self) -> Count? { to_count(self) }
+
+  fn distance_from(self, at: Count, period: Period) -> Distance<Integer> {
+    claim result.laps.value() == (@value() - at) / period
+
+    distance = @checked_sub(Nat.from_u64(u64(at))) else panic("the target is still ahead")
+
+    // `div_rem` is no faster for so small a divisor, and its recursion can't be proved not to
+    // panic.
+    division = distance.long_div_rem(Nat.from_u64(u64(period))) else panic("a period isn't 0")
+    steps_left = to_count(division.remainder) else panic("a remainder is less than the period")
+    Distance { laps: division.quotient.to_integer(), steps_left }
+  }
+}
+
+fn to_count(number: Nat) -> Count? { Count.of(try number.to_u64()) }
 
 inline fn gains_between<T>(before: T, after: T, counters: [Counter<T>]) -> List<i128> {
   counters.map(counter => i128(counter(after)) - counter(before))

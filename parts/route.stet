@@ -1,110 +1,143 @@
-// The way that a jump takes to its target. Each function here calls the ones indented below it.
+// The way that a jump takes to its target. Each function calls the ones that are indented below it.
 //
-//   reach_loop              Gets the hare into a loop that's been seen to close.
-//     try_known_loop        Runs a known lead-in and lap, in three legs, to see if the lap closes.
-//       run_leg             Runs one leg, and watches for a shorter loop on the way.
-//         search_from_step
-//     search_for_loop       Brent's method, for a jump with no known loop. It's in search.stet.
-//     search_from_step      Brent's method from a later step, if the known loop was wrong.
+//   travel                  Reaches the loop, skips whole laps, and takes the steps that are left.
+//     reach_loop            Gets the hare into a loop that's been seen to close.
+//       try_known_loop      Runs a known lead-in and lap in three legs, to see if the lap closes.
+//         run_leg           Runs one leg, and searches its first half in case the loop is shorter.
+//       search_from_step    Searches on from there, or from the start if no loop is known.
+//         search_for_loop   Brent's method itself, which is in search.stet.
 //
-// None of them takes a step beyond `last`, which is the target or the limit, whichever is first.
+// No step is taken beyond `last`, which is the target or the limit, whichever comes first. The
+// functions that are `inline` would otherwise cost an unoptimized build time and stack.
 part of cycle
 
-// A known loop, and how far round it the target is.
-type Shortcut { shape: Cycle, offset: Count } where offset < shape.period
+// The laps that a jump left out, and what was measured of the one that it ran.
+type Skipped<Laps, Measure> { laps: Laps, measured: Measure }
+
+// Moves the hare from the start to a state that's the same as the target's. It returns none if it
+// got there without seeing a loop.
+inline fn travel<T: Copy, To: Target, Measure: Owned>(
+  edit hare: T,
+  target: To,
+  step: pure fn(take T) -> T,
+  same: pure fn(T, T) -> Bool,
+  max_steps: Count,
+  known_loop: Cycle?,
+  measure: pure fn(T, T) -> Measure,
+) -> Skipped<To.Laps, Measure>? fails GaveUp {
+  spec start = old hare
+
+  claim if succeeds and is_lawful(step, same) {
+    same(hare, state_at(start, target.step_number(), step))
+  }
+
+  near = target.near()
+  farthest = near else no_limit
+  (last, usable) = (min(farthest, max_steps), within_reach(known_loop, farthest))
+  Progress { hare_at, steps_taken, lap } =
+    reach_loop(edit hare, target, last, usable, step, same, measure)
+  Lap { period, measured } = take lap else {
+    if near != hare_at { fail GaveUp { max_steps } }
+    return none
+  }
+
+  // Whole laps of the loop change nothing.
+  Distance { laps, steps_left } = target.distance_from(hare_at, period)
+  proof {
+    steps_add_up(start, hare_at, steps_left, step)
+    if is_lawful(step, same) {
+      keeps_coming_back(start, steps_taken - period, period, hare_at, step, same)
+      laps_change_nothing(start, hare_at, period, target.step_number() - hare_at, step, same)
+    }
+  }
+
+  prove steps_taken == hare_at or steps_left == 0
+  if steps_left > max_steps - steps_taken { fail GaveUp { max_steps } }
+  call_step_times(edit hare, steps_left, step)
+  Skipped { laps, measured }
+}
 
 // A known loop is only of use if its first lap ends by the step `target`. The limit has no say in
 // that, or else raising it could make a jump take a longer way and give up.
-fn within_reach(known_loop: Cycle?, target: Count) -> Cycle? {
-  shape = try known_loop
-  if shape.period <= target - shape.lead_in { shape } else { none }
+inline fn within_reach(known_loop: Cycle?, target: Count) -> Cycle? {
+  Cycle { lead_in, period } = try known_loop
+  if period <= target - lead_in { known_loop } else { none }
 }
 
-fn shortcut_to(target: Count, known_loop: Cycle?) -> Shortcut? {
-  claim result == shortcut_for(target, known_loop)
-
-  shape = try within_reach(known_loop, target)
-  Shortcut { shape, offset: (target - shape.lead_in) % shape.period }
-}
-
-fn shortcut_to_big(target: Nat, known_loop: Cycle?) -> Shortcut? {
-  claim result == shortcut_for(target.value(), known_loop)
-
-  shape = try within_reach(known_loop, to_count(target) else no_limit)
-  Shortcut { shape, offset: distance_in_laps(shape.lead_in, target, shape.period).steps_left }
-}
-
-// Runs the hare as `search_for_loop` does, but tries the known loop first.
-fn reach_loop<T: Copy, Measure: Owned>(
+// Runs the hare until it's in a loop that has been seen to close, or has reached the step `last`.
+inline fn reach_loop<T: Copy, To: Target, Measure: Owned>(
   edit hare: T,
+  target: To,
   last: Count,
-  shortcut: Shortcut?,
+  known_loop: Cycle?,
   step: pure fn(take T) -> T,
   same: pure fn(T, T) -> Bool,
   measure: pure fn(T, T) -> Measure,
 ) -> Progress<Measure> {
-  proved require if shortcut is some(route) { lap_end(route) <= no_limit }
   spec start = old hare
-  spec stop = stop_of_reach_loop(start, last, shortcut, step, same)
+  spec target_at = target.step_number()
+  spec stop = stop_of_reach_loop(start, target_at, last, known_loop, step, same)
 
+  proved require if known_loop is some(known) { length(known) <= min(target_at, no_limit) }
   claim stops_at(hare, result, stop, start, step, same, measure)
-  claim if succeeds { made_calls(result.steps_taken, result.steps_taken) } except [
-    step,
-    same,
-    measure,
-  ]
+  claim if succeeds { made_calls(stop.steps_taken, stop.steps_taken) } except [step, same, measure]
   claim stop.steps_taken <= last and (stop.period > 0 or stop.hare_at == last)
   claim stop.steps_taken == stop.hare_at
-    or (shortcut is some(route) and stop == shortcut_end(route))
+    or (known_loop is some(known) and stop == lap_closed(known, landing_in(known, target_at)))
 
   // A loop that the sequence has leads to the target by the end of its first lap.
-  claim if shortcut is some(route) and has_loop(start, route.shape, step, same) {
-    ends_in_time(stop, route) or (stop.period == 0 and last < lap_end(route))
+  claim if known_loop is some(known) and has_loop(start, known, step, same) {
+    ends_in_time(stop, known, landing_in(known, target_at))
+      or (stop.period == 0 and last < length(known))
   }
 
   // No known loop, right or wrong, delays a search for long.
   claim every shape: Cycle {
     if is_lawful(step, same) and has_loop(start, shape, step, same) {
-      is_prompt(stop, shape, most_delay(shortcut, shape))
+      is_prompt(stop, shape, most_delay(known_loop, shape))
     }
   }
 
-  route = shortcut else return search_for_loop(edit hare, last, step, same, measure)
-  tried = try_known_loop(edit hare, last, route, step, same, measure)
-  if tried.lap is not none { return tried }
+  var from = 0
+  if known_loop is some(known) {
+    landing_at = known.lead_in + target.distance_from(known.lead_in, known.period).steps_left
+    tried = try_known_loop(edit hare, known, landing_at, last, step, same, measure)
+    if tried.lap is not none { return tried }
 
-  proof loops_from_any_step(start, tried.hare_at, step, same)
+    // The known loop was wrong, or there are no steps left. Searching on from here takes no step
+    // twice, so a limit of `target` is still enough.
+    from = tried.hare_at
+  }
 
-  // The known loop was wrong, or there are no steps left. Searching on from here takes no step
-  // twice, so a limit of `target` is still enough.
-  search_from_step(edit hare, tried.hare_at, last, step, same, measure)
+  proof loops_from_any_step(start, from, step, same)
+
+  // Both ways share this call. With one for each, `jump_big` is too large for an optimized build to
+  // inline, and then takes stack for more states.
+  search_from_step(edit hare, from, last, step, same, measure)
 }
 
-// Runs the hare through a known lead-in and lap. If the lap closes, the hare is left with the state
-// in it that's the same as the target's. The whole lap is run even so, because only its end can
-// show that the loop is real, and what a lap gains.
+// Runs the hare through a known lead-in and lap. If the lap closes, the hare is put back at
+// `landing_at`, the step in it whose state is the same as the target's. The whole lap is run even
+// so, because only its end can show that the loop is real, and what a lap gains.
 fn try_known_loop<T: Copy, Measure: Owned>(
   edit hare: T,
+  known_loop: Cycle,
+  landing_at: Count,
   last: Count,
-  shortcut: Shortcut,
   step: pure fn(take T) -> T,
   same: pure fn(T, T) -> Bool,
   measure: pure fn(T, T) -> Measure,
 ) -> Progress<Measure> {
-  proved require lap_end(shortcut) <= no_limit
+  proved require known_loop.lead_in <= landing_at < length(known_loop) <= no_limit
   spec start = old hare
-  spec stop = stop_of_known_loop(start, last, shortcut, step, same)
+  spec stop = stop_of_known_loop(start, known_loop, landing_at, last, step, same)
 
   claim stops_at(hare, result, stop, start, step, same, measure)
-  claim if succeeds { made_calls(result.steps_taken, result.steps_taken) } except [
-    step,
-    same,
-    measure,
-  ]
+  claim if succeeds { made_calls(stop.steps_taken, stop.steps_taken) } except [step, same, measure]
   claim stop.steps_taken <= last
-  claim ends_in_time(stop, shortcut)
-    or (stop == no_lap(last) and last < lap_end(shortcut))
-    or (stop == no_lap(lap_end(shortcut)) and not has_loop(start, shortcut.shape, step, same))
+  claim ends_in_time(stop, known_loop, landing_at)
+    or (stop == no_lap(last) and last < length(known_loop))
+    or (stop == no_lap(length(known_loop)) and not has_loop(start, known_loop, step, same))
   claim every shape: Cycle {
     if is_lawful(step, same) and has_loop(start, shape, step, same) {
       stop.steps_taken <= 6 * latest_meeting(shape)
@@ -112,8 +145,9 @@ fn try_known_loop<T: Copy, Measure: Owned>(
     }
   }
 
-  Cycle { lead_in, period } = shortcut.shape
-  (landing_at, end_at) = (lead_in + shortcut.offset, lead_in + period)
+  // The legs end where the loop begins, where the jump will land, and where the lap should close.
+  Cycle { lead_in, period } = known_loop
+  end_at = lead_in + period
   proof {
     loops_from_any_step(start, lead_in, step, same)
     loops_from_any_step(start, landing_at, step, same)
@@ -207,8 +241,9 @@ fn run_leg<T: Copy, Measure: Owned>(
   Progress { hare_at: at, steps_taken: at, lap: none }
 }
 
-// The same as `search_for_loop`, but the hare begins at step `from`.
-fn search_from_step<T: Copy, Measure: Owned>(
+// The same as `search_for_loop`, but the hare begins at step `from`. The two are apart because
+// carrying `from` through that loop slows it down.
+inline fn search_from_step<T: Copy, Measure: Owned>(
   edit hare: T,
   from: Count,
   last: Count,

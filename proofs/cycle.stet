@@ -222,35 +222,62 @@ proof fn laps_add_up<T>(
   }
 }
 
-// A jump ran one lap from the step `began`, and stopped at the step `landed`. Every lap that it
-// skipped would have changed a counter as much as the one that it ran.
+// What a counter gained in the lap that closed at `stop`.
+spec fn closed_lap_gain<T>(
+  start: T,
+  stop: Stop,
+  step: fn(take T) -> T,
+  counter: Counter<T>,
+) -> Int {
+  counter(state_at(start, stop.steps_taken, step))
+    - counter(state_at(start, stop.steps_taken - stop.period, step))
+}
+
+// The reading that a jump works out once its hare is at `stop`. That's what the counter reads where
+// the jump lands, and the gain of the lap that closed for each lap that's skipped.
+spec fn reading_by_laps<T>(
+  start: T,
+  target: Int,
+  stop: Stop,
+  step: fn(take T) -> T,
+  counter: Counter<T>,
+) -> Int {
+  landed = counter(state_at(start, landed_at(stop, target), step))
+  if stop.period <= 0 { return landed }
+  landed + (target - stop.hare_at) / stop.period * closed_lap_gain(start, stop, step, counter)
+}
+
+// Every lap that a jump skips would have changed a counter as much as the one that it ran.
 proof fn skipped_laps_add_up<T>(
   start: T,
-  began: Int,
-  period: Int,
-  landed: Int,
-  laps: Int,
+  target: Int,
+  stop: Stop,
   step: fn(take T) -> T,
   same: fn(T, T) -> Bool,
   counter: Counter<T>,
 ) {
-  require is_lawful(step, same), 0 <= began <= landed, period >= 1, laps >= 0
-  require comes_back(start, began, period, step, same)
-  require gains_alike(start, max(began + period, landed), step, same, counter)
+  spec began = stop.steps_taken - stop.period
+  spec landed = landed_at(stop, target)
 
-  spec gain = counter(state_at(start, began + period, step)) - counter(state_at(start, began, step))
+  require is_lawful(step, same), 0 <= began <= stop.hare_at <= stop.steps_taken <= target
+  require if stop.period > 0 { comes_back(start, began, stop.period, step, same) }
+  require gains_alike(start, steps_in_all(stop, target), step, same, counter)
 
-  claim reading_at(start, landed + laps * period, step, same, counter)
-    == counter(state_at(start, landed, step)) + laps * gain
+  claim reading_by_laps(start, target, stop, step, counter)
+    == reading_at(start, target, step, same, counter)
 
   reads_as_stepped(start, began, step, same, counter)
-  reads_as_stepped(start, began + period, step, same, counter)
+  reads_as_stepped(start, stop.steps_taken, step, same, counter)
   reads_as_stepped(start, landed, step, same, counter)
-  laps_add_up(start, began, period, landed, laps, step, same, counter)
+  if stop.period > 0 {
+    laps = (target - stop.hare_at) / stop.period
+    prove target == landed + laps * stop.period
+    laps_add_up(start, began, stop.period, landed, laps, step, same, counter)
+  }
 }
 
 // Where a hare stopped: the step of its state, the period or else 0, and the steps that it took.
-// Those only go past `hare_at` if it took a shortcut.
+// Those only go past `hare_at` if a known loop closed.
 spec data Stop { hare_at: Int, period: Int, steps_taken: Int }
 
 spec fn no_lap(at: Int) -> Stop { Stop { hare_at: at, period: 0, steps_taken: at } }
@@ -307,22 +334,24 @@ spec fn made_calls(steps: Int, most_comparisons: Int) -> Bool {
   call_step.calls.size == steps and call_same.calls.size <= most_comparisons
 }
 
-spec fn lap_end(shortcut: Shortcut) -> Int { shortcut.shape.lead_in + shortcut.shape.period }
+spec fn length(shape: Cycle) -> Int { shape.lead_in + shape.period }
 
-spec fn shortcut_end(shortcut: Shortcut) -> Stop {
-  Stop {
-    hare_at: shortcut.shape.lead_in + shortcut.offset,
-    period: shortcut.shape.period,
-    steps_taken: lap_end(shortcut),
-  }
+// The step in a known loop's first lap that's a whole number of laps short of the target.
+spec fn landing_in(known_loop: Cycle, target: Int) -> Int {
+  known_loop.lead_in + (target - known_loop.lead_in) % known_loop.period
 }
 
-// The hare took the shortcut, or came across a loop with a lap to spare.
-spec fn ends_in_time(stop: Stop, shortcut: Shortcut) -> Bool {
-  stop == shortcut_end(shortcut)
+// Where the hare stops if a known loop's lap closes.
+spec fn lap_closed(known_loop: Cycle, landing_at: Int) -> Stop {
+  Stop { hare_at: landing_at, period: known_loop.period, steps_taken: length(known_loop) }
+}
+
+// The known loop's lap closed, or the hare came across a loop with a lap to spare.
+spec fn ends_in_time(stop: Stop, known_loop: Cycle, landing_at: Int) -> Bool {
+  stop == lap_closed(known_loop, landing_at)
     or (stop.period > 0
       and stop.steps_taken == stop.hare_at
-      and stop.hare_at + stop.period <= lap_end(shortcut))
+      and stop.hare_at + stop.period <= length(known_loop))
 }
 
 // The hare got no further than a search that began `delay` steps late.
@@ -332,9 +361,9 @@ spec fn is_prompt(stop: Stop, shape: Cycle, delay: Int) -> Bool {
     and (stop.steps_taken > stop.hare_at or stop.period <= shape.period)
 }
 
-// A shortcut has three legs, and each is at most twice as long as a search.
-spec fn most_delay(shortcut: Shortcut?, shape: Cycle) -> Int {
-  if shortcut is some(route) { min(lap_end(route), 6 * latest_meeting(shape)) } else { 0 }
+// A known loop has three legs, and each is at most twice as long as a search.
+spec fn most_delay(known_loop: Cycle?, shape: Cycle) -> Int {
+  if known_loop is some(known) { min(length(known), 6 * latest_meeting(shape)) } else { 0 }
 }
 
 // The rest of this file works out just how each call ends, with no counters. It follows the code,
@@ -411,39 +440,59 @@ spec fn stop_of_leg<T>(
 
 spec fn stop_of_known_loop<T>(
   start: T,
+  known_loop: Cycle,
+  landing_at: Int,
   last: Int,
-  shortcut: Shortcut,
   step: fn(take T) -> T,
   same: fn(T, T) -> Bool,
 ) -> Stop {
-  entry = stop_of_leg(start, 0, shortcut.shape.lead_in, last, step, same)
-  if entry.hare_at < shortcut.shape.lead_in { return entry }
-  landing = stop_of_leg(start, entry.hare_at, entry.hare_at + shortcut.offset, last, step, same)
-  if landing.hare_at < entry.hare_at + shortcut.offset { return landing }
-  end = stop_of_leg(start, landing.hare_at, lap_end(shortcut), last, step, same)
-  if end.hare_at < lap_end(shortcut) or not has_loop(start, shortcut.shape, step, same) {
-    return end
-  }
+  entry = stop_of_leg(start, 0, known_loop.lead_in, last, step, same)
+  if entry.hare_at < known_loop.lead_in { return entry }
+  landing = stop_of_leg(start, entry.hare_at, landing_at, last, step, same)
+  if landing.hare_at < landing_at { return landing }
+  end = stop_of_leg(start, landing.hare_at, length(known_loop), last, step, same)
+  if end.hare_at < length(known_loop) or not has_loop(start, known_loop, step, same) { return end }
+  lap_closed(known_loop, landing_at)
+}
 
-  shortcut_end(shortcut)
+spec fn usable_loop(known_loop: Cycle?, target: Int) -> Cycle? {
+  if length(try known_loop) <= min(target, no_limit) { known_loop } else { none }
 }
 
 spec fn stop_of_reach_loop<T>(
   start: T,
+  target: Int,
   last: Int,
-  shortcut: Shortcut?,
+  known_loop: Cycle?,
   step: fn(take T) -> T,
   same: fn(T, T) -> Bool,
 ) -> Stop {
-  route = shortcut else return stop_of_search_from(start, 0, last, step, same)
-  tried = stop_of_known_loop(start, last, route, step, same)
+  known = known_loop else return stop_of_search_from(start, 0, last, step, same)
+  tried = stop_of_known_loop(start, known, landing_in(known, target), last, step, same)
   if tried.period > 0 { tried } else { stop_of_search_from(start, tried.hare_at, last, step, same) }
 }
 
-spec fn shortcut_for(target: Int, known_loop: Cycle?) -> Shortcut? {
-  shape = try known_loop
-  if shape.lead_in + shape.period > min(target, no_limit) { return none }
-  Shortcut { shape, offset: (target - shape.lead_in) % shape.period }
+// Where a jump's hare stops, before any lap is skipped.
+spec fn stop_of_jump<T>(
+  start: T,
+  target: Int,
+  max_steps: Int,
+  known_loop: Cycle?,
+  step: fn(take T) -> T,
+  same: fn(T, T) -> Bool,
+) -> Stop {
+  usable = usable_loop(known_loop, target)
+  stop_of_reach_loop(start, target, min(target, max_steps), usable, step, same)
+}
+
+spec fn steps_left_from(stop: Stop, target: Int) -> Int {
+  if stop.period > 0 { (target - stop.hare_at) % stop.period } else { target - stop.hare_at }
+}
+
+spec fn landed_at(stop: Stop, target: Int) -> Int { stop.hare_at + steps_left_from(stop, target) }
+
+spec fn steps_in_all(stop: Stop, target: Int) -> Int {
+  stop.steps_taken + steps_left_from(stop, target)
 }
 
 // The step whose state a jump returns, or none if the limit is too low.
@@ -455,9 +504,7 @@ spec fn landing_step<T>(
   step: fn(take T) -> T,
   same: fn(T, T) -> Bool,
 ) -> Int? {
-  last = min(target, max_steps)
-  shortcut = shortcut_for(target, known_loop)
-  Stop { hare_at, period, steps_taken } = stop_of_reach_loop(start, last, shortcut, step, same)
-  steps_left = if period > 0 { (target - hare_at) % period } else { target - hare_at }
-  if steps_taken + steps_left <= max_steps { hare_at + steps_left } else { none }
+  stop = stop_of_jump(start, target, max_steps, known_loop, step, same)
+  if steps_in_all(stop, target) > max_steps { return none }
+  landed_at(stop, target)
 }
