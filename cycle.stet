@@ -20,7 +20,7 @@ part parts/route     // The way that a jump takes to its target.
 part parts/laps      // The arithmetic of skipping laps.
 part parts/stepping  // The calls of `step` and `same`.
 part parts/terms     // The terms that the claims below use.
-part proofs/cycle
+part proofs/loops, proofs/counters, proofs/bounds, proofs/stops
 
 import big { Integer, Nat }
 
