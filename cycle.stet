@@ -75,7 +75,7 @@ pub fn find<T: Copy>(
   // No state comes back sooner than that, and none before the lead-in ever does.
   claim if succeeds and is_lawful(step, same) {
     every other: Cycle {
-      if comes_back(start, other.lead_in, other.period, step, same) {
+      if has_loop(start, other, step, same) {
         result.lead_in <= other.lead_in and result.period <= other.period
       }
     }
@@ -128,7 +128,7 @@ pub fn find_with_counters<T: Copy>(
           and at >= shape.lead_in
           and gains_alike(start, at + shape.period, step, same, counter) {
         counter(state_at(start, at + shape.period, step)) - counter(state_at(start, at, step))
-          == counter(state_at(start, shape.lead_in + shape.period, step))
+          == counter(state_at(start, length(shape), step))
             - counter(state_at(start, shape.lead_in, step))
       }
     }

@@ -3,10 +3,13 @@
 // A function that takes closures is only proved for the closures that it's given. These ones call a
 // port that nothing provides, so cycle.stet's claims are proved without knowing what they do. Going
 // through a port also lets the claims here count their calls.
+//
+// Where a function here takes a `shape`, it doesn't pass it on. It only takes one so that its
+// claims are about every loop that the sequence might have.
 import big { Nat }
 import ./cycle {
-  Count, Counter, Cycle, CycleWithGains, GaveUp, Landing, comes_back, gains_alike, is_enough,
-  is_enough_with, is_lawful, state_at,
+  Count, Counter, Cycle, CycleWithGains, GaveUp, Landing, comes_back, gains_alike, has_loop,
+  is_enough, is_enough_with, is_lawful, length, state_at,
 }
 
 pub port Unknown {
@@ -14,10 +17,8 @@ pub port Unknown {
   same(a: Int, b: Int) pure -> Bool
 }
 
-// Each function below takes a `shape` only so that its claims are about every one.
-spec fn has_loop(start: Int, shape: Cycle) -> Bool {
-  is_lawful<Int>(Unknown.step, Unknown.same)
-    and comes_back(start, shape.lead_in, shape.period, Unknown.step, Unknown.same)
+spec fn loops_lawfully(start: Int, shape: Cycle) -> Bool {
+  is_lawful<Int>(Unknown.step, Unknown.same) and has_loop(start, shape, Unknown.step, Unknown.same)
 }
 
 spec fn calls_at_most(limit: Int) -> Bool {
@@ -28,7 +29,7 @@ pub fn find(start: Int, max_steps: Count, shape: Cycle) -> Cycle {
   claim never panics
   claim terminates
   claim calls_at_most(max_steps)
-  claim if has_loop(start, shape) { calls_at_most(4 * (shape.lead_in + shape.period)) }
+  claim if loops_lawfully(start, shape) { calls_at_most(4 * length(shape)) }
 
   cycle.find(start, Unknown.step, Unknown.same, max_steps)
 }
@@ -37,7 +38,7 @@ pub fn jump(start: Int, target: Count, max_steps: Count, shape: Cycle) -> Int {
   claim never panics
   claim terminates
   claim calls_at_most(min(target, max_steps))
-  claim if has_loop(start, shape) { calls_at_most(4 * (shape.lead_in + shape.period)) }
+  claim if loops_lawfully(start, shape) { calls_at_most(4 * length(shape)) }
 
   cycle.jump(start, target, Unknown.step, Unknown.same, max_steps)
 }
@@ -46,7 +47,7 @@ pub fn jump_big(start: Int, target: Nat, max_steps: Count, shape: Cycle) -> Int 
   claim never panics
   claim terminates
   claim calls_at_most(min(target.value(), max_steps))
-  claim if has_loop(start, shape) { calls_at_most(4 * (shape.lead_in + shape.period)) }
+  claim if loops_lawfully(start, shape) { calls_at_most(4 * length(shape)) }
 
   cycle.jump_big(start, target, Unknown.step, Unknown.same, max_steps)
 }
@@ -60,7 +61,7 @@ pub fn find_with_counters(
   claim never panics
   claim terminates
   claim calls_at_most(max_steps)
-  claim if has_loop(start, shape) { calls_at_most(4 * (shape.lead_in + shape.period)) }
+  claim if loops_lawfully(start, shape) { calls_at_most(4 * length(shape)) }
 
   cycle.find_with_counters(start, Unknown.step, Unknown.same, counters, max_steps)
 }
@@ -75,12 +76,10 @@ pub fn jump_with_counters(
   claim never panics
   claim terminates
   claim calls_at_most(min(target.value(), max_steps))
-  claim if has_loop(start, shape) { calls_at_most(4 * (shape.lead_in + shape.period)) }
+  claim if loops_lawfully(start, shape) { calls_at_most(4 * length(shape)) }
 
   cycle.jump_with_counters(start, target, Unknown.step, Unknown.same, counters, max_steps)
 }
-
-spec fn length(shape: Cycle) -> Int { shape.lead_in + shape.period }
 
 // What a jump may cost if it's given `known_loop`, and the sequence has `shape`.
 spec fn most_calls(known_loop: Cycle, shape: Cycle) -> Int {
@@ -95,8 +94,8 @@ spec fn helper_calls_at_most(limit: Int) -> Bool {
 
 spec fn keeps_to_bounds(start: Int, limit: Int, known_loop: Cycle, shape: Cycle) -> Bool {
   helper_calls_at_most(limit)
-    and (if has_loop(start, known_loop) { helper_calls_at_most(length(known_loop)) })
-    and (if has_loop(start, shape) { helper_calls_at_most(most_calls(known_loop, shape)) })
+    and (if loops_lawfully(start, known_loop) { helper_calls_at_most(length(known_loop)) })
+    and (if loops_lawfully(start, shape) { helper_calls_at_most(most_calls(known_loop, shape)) })
 }
 
 pub fn jump_with_known_loop(
@@ -196,6 +195,10 @@ pub proof fn states_are_one_step_apart(start: Int, at: Count) {
   claim state(start, at + 1) == Unknown.step(state(start, at))
 }
 
+pub proof fn length_is_lead_in_plus_period(shape: Cycle) {
+  claim length(shape) == shape.lead_in + shape.period
+}
+
 // `is_lawful` asks no more of `same` than the README does.
 pub proof fn any_equivalence_that_stepping_preserves_is_lawful() {
   require every a: Int { Unknown.same(a, a) }
@@ -213,9 +216,10 @@ pub proof fn any_equivalence_that_stepping_preserves_is_lawful() {
 
 // Nor does `is_enough` ask more of the limit.
 pub proof fn four_times_the_shape_is_enough(start: Int, max_steps: Count, shape: Cycle) {
-  require Unknown.same(state(start, shape.lead_in), state(start, shape.lead_in + shape.period))
-  require max_steps >= 4 * (shape.lead_in + shape.period)
+  require Unknown.same(state(start, shape.lead_in), state(start, length(shape)))
+  require max_steps >= 4 * length(shape)
   claim comes_back(start, shape.lead_in, shape.period, Unknown.step, Unknown.same)
+  claim has_loop(start, shape, Unknown.step, Unknown.same)
   claim is_enough(max_steps, start, Unknown.step, Unknown.same)
 }
 
@@ -232,7 +236,7 @@ pub proof fn any_loop_needs_only_the_most_calls(
   known_loop: Cycle,
   shape: Cycle,
 ) {
-  require has_loop(start, shape), max_steps >= most_calls(known_loop, shape)
+  require loops_lawfully(start, shape), max_steps >= most_calls(known_loop, shape)
   claim is_enough_with(known_loop, max_steps, start, Unknown.step, Unknown.same)
 }
 
@@ -253,7 +257,7 @@ pub proof fn equal_states_need_only_gain_the_same(start: Int, steps: Count, coun
 fn equal(a: Int, b: Int) -> Bool { a == b }
 
 spec fn repeats(start: Int, shape: Cycle) -> Bool {
-  state(start, shape.lead_in) == state(start, shape.lead_in + shape.period)
+  state(start, shape.lead_in) == state(start, length(shape))
 }
 
 // With `==`, nothing at all is asked of the step.
@@ -268,36 +272,30 @@ pub fn find_by_equality(start: Int, max_steps: Count, shape: Cycle) -> Cycle {
     result.lead_in <= shape.lead_in and result.period <= shape.period
   }
 
-  claim if repeats(start, shape) and max_steps >= 4 * (shape.lead_in + shape.period) { succeeds }
-  claim if repeats(start, shape) {
-    Unknown.step.calls.size <= 4 * (shape.lead_in + shape.period)
-  }
+  claim if repeats(start, shape) and max_steps >= 4 * length(shape) { succeeds }
+  claim if repeats(start, shape) { Unknown.step.calls.size <= 4 * length(shape) }
 
   cycle.find(start, Unknown.step, equal, max_steps)
 }
 
 pub fn jump_by_equality(start: Int, target: Count, max_steps: Count, shape: Cycle) -> Int {
   claim if succeeds { result == state(start, target) }
-  claim if repeats(start, shape) and max_steps >= 4 * (shape.lead_in + shape.period) { succeeds }
-  claim if repeats(start, shape) {
-    Unknown.step.calls.size <= 4 * (shape.lead_in + shape.period)
-  }
+  claim if repeats(start, shape) and max_steps >= 4 * length(shape) { succeeds }
+  claim if repeats(start, shape) { Unknown.step.calls.size <= 4 * length(shape) }
 
   cycle.jump(start, target, Unknown.step, equal, max_steps)
 }
 
 pub fn jump_big_by_equality(start: Int, target: Nat, max_steps: Count, shape: Cycle) -> Int {
   claim if succeeds { result == state(start, target.value()) }
-  claim if repeats(start, shape) and max_steps >= 4 * (shape.lead_in + shape.period) { succeeds }
-  claim if repeats(start, shape) {
-    Unknown.step.calls.size <= 4 * (shape.lead_in + shape.period)
-  }
+  claim if repeats(start, shape) and max_steps >= 4 * length(shape) { succeeds }
+  claim if repeats(start, shape) { Unknown.step.calls.size <= 4 * length(shape) }
 
   cycle.jump_big(start, target, Unknown.step, equal, max_steps)
 }
 
 // No known loop, however wrong, leads to a wrong state.
-pub fn jump_by_equality_with_known_loop(
+pub fn jump_big_by_equality_with_known_loop(
   start: Int,
   target: Nat,
   max_steps: Count,
@@ -312,9 +310,7 @@ pub fn jump_by_equality_with_known_loop(
 // With no `max_steps`, the limit is the largest Int. Each call has its own default.
 pub fn find_with_no_limit(start: Int, shape: Cycle) -> Cycle {
   claim succeeds or fails GaveUp { max_steps: Int.max_value() }
-  claim if repeats(start, shape) and 4 * (shape.lead_in + shape.period) <= Int.max_value() {
-    succeeds
-  }
+  claim if repeats(start, shape) and 4 * length(shape) <= Int.max_value() { succeeds }
 
   cycle.find(start, Unknown.step, equal)
 }
@@ -327,9 +323,7 @@ pub fn jump_with_no_limit(start: Int, target: Count) -> Int {
 
 pub fn jump_big_with_no_limit(start: Int, target: Nat, shape: Cycle) -> Int {
   claim succeeds or fails GaveUp { max_steps: Int.max_value() }
-  claim if repeats(start, shape) and 4 * (shape.lead_in + shape.period) <= Int.max_value() {
-    succeeds
-  }
+  claim if repeats(start, shape) and 4 * length(shape) <= Int.max_value() { succeeds }
 
   cycle.jump_big(start, target, Unknown.step, equal)
 }

@@ -31,6 +31,10 @@ inline fn travel<T: Copy, To: Target, Measure: Owned>(
     same(hare, state_at(start, target.step_number(), step))
   }
 
+  claim if is_lawful(step, same) and is_enough_with(known_loop, max_steps, start, step, same) {
+    succeeds
+  }
+
   near = target.near()
   farthest = near else no_limit
   (last, usable) = (min(farthest, max_steps), within_reach(known_loop, farthest))
@@ -52,6 +56,16 @@ inline fn travel<T: Copy, To: Target, Measure: Owned>(
   }
 
   prove steps_taken == hare_at or steps_left == 0
+
+  // This is where the bounds on a jump's steps come together.
+  prove every shape: Cycle {
+    if is_lawful(step, same) and has_loop(start, shape, step, same) {
+      steps_taken + steps_left <= most_delay(usable, shape) + 4 * length(shape)
+    }
+  } by {
+    bounds_add_up(shape)
+  }
+
   if steps_left > max_steps - steps_taken { fail GaveUp { max_steps } }
   call_step_times(edit hare, steps_left, step)
   Skipped { laps, measured }
@@ -140,7 +154,7 @@ fn try_known_loop<T: Copy, Measure: Owned>(
     or (stop == no_lap(length(known_loop)) and not has_loop(start, known_loop, step, same))
   claim every shape: Cycle {
     if is_lawful(step, same) and has_loop(start, shape, step, same) {
-      stop.steps_taken <= 6 * latest_meeting(shape)
+      stop.steps_taken <= longest_trial(shape)
         and (stop.steps_taken > stop.hare_at or stop.period <= shape.period)
     }
   }
@@ -204,22 +218,14 @@ fn run_leg<T: Copy, Measure: Owned>(
 
   claim every start: T {
     if identical(old hare, state_at(start, from, step)) {
-      stops_at(
-        hare,
-        result,
-        stop_of_leg(start, from, to, last, step, same),
-        start,
-        step,
-        same,
-        measure,
-      )
+      stop = stop_of_leg(start, from, to, last, step, same)
+      stops_at(hare, result, stop, start, step, same, measure)
     }
   }
 
   claim every shape: Cycle {
     if is_lawful(step, same) and has_loop(old hare, shape, step, same) {
-      result.hare_at - from <= 2 * latest_meeting(shape)
-        and (result.lap?.period else 0) <= shape.period
+      result.hare_at - from <= longest_leg(shape) and (result.lap?.period else 0) <= shape.period
     }
   }
 
@@ -258,6 +264,7 @@ inline fn search_from_step<T: Copy, Measure: Owned>(
     made_calls(result.steps_taken - from, result.steps_taken - from)
   } except [step, same, measure]
 
+  claim result.steps_taken == result.hare_at
   claim from + period <= result.hare_at <= last and (period > 0 or result.hare_at == last)
   claim every start: T {
     if identical(old hare, state_at(start, from, step)) {
@@ -268,7 +275,7 @@ inline fn search_from_step<T: Copy, Measure: Owned>(
 
   claim every shape: Cycle {
     if is_lawful(step, same) and has_loop(old hare, shape, step, same) {
-      is_prompt(Stop { hare_at: result.hare_at, period, steps_taken: result.hare_at }, shape, from)
+      is_prompt(as_stop(result), shape, from)
     }
   }
 

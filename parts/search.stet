@@ -13,7 +13,7 @@ fn find_and_measure<T: Copy, Measure: Owned>(
 ) -> Loop<Measure> fails GaveUp {
   claim if succeeds {
     before = state_at(start, result.shape.lead_in, step)
-    after = state_at(start, result.shape.lead_in + result.shape.period, step)
+    after = state_at(start, length(result.shape), step)
     same(before, after) and identical(result.measured, measure(before, after))
   }
 
@@ -86,15 +86,12 @@ fn search_for_loop<T: Copy, Measure: Owned>(
   measure: pure fn(T, T) -> Measure,
 ) -> Progress<Measure> {
   spec start = old hare
+  spec stop = as_stop(result)
 
   claim identical(hare, state_at(start, result.hare_at, step))
     and result.steps_taken == result.hare_at
-  claim (result.hare_at, result.lap?.period else 0) == stop_of_search(start, 0, 0, last, step, same)
-  claim if succeeds { made_calls(result.steps_taken, result.steps_taken) } except [
-    step,
-    same,
-    measure,
-  ]
+  claim stop == stop_of_search(start, 0, 0, last, step, same)
+  claim if succeeds { made_calls(stop.steps_taken, stop.steps_taken) } except [step, same, measure]
   claim result.hare_at <= last and (result.lap is not none or result.hare_at == last)
   claim if result.lap?.period is some(period) {
     period <= result.hare_at and comes_back(start, result.hare_at - period, period, step, same)
@@ -105,7 +102,7 @@ fn search_for_loop<T: Copy, Measure: Owned>(
   }
 
   claim every shape: Cycle {
-    if is_lawful(step, same) and comes_back(start, shape.lead_in, shape.period, step, same) {
+    if is_lawful(step, same) and has_loop(start, shape, step, same) {
       if result.lap?.period is some(period) {
         result.hare_at <= latest_meeting(shape)
           and period <= shape.period
@@ -128,14 +125,14 @@ fn search_for_loop<T: Copy, Measure: Owned>(
     }
 
     invariant every shape: Cycle {
-      if is_lawful(step, same) and comes_back(start, shape.lead_in, shape.period, step, same) {
+      if is_lawful(step, same) and has_loop(start, shape, step, same) {
         tortoise_at + shape.period <= latest_meeting(shape) and hare_at < latest_meeting(shape)
       }
     }
 
     prove every shape: Cycle {
       if is_lawful(step, same)
-          and comes_back(start, shape.lead_in, shape.period, step, same)
+          and has_loop(start, shape, step, same)
           and shape.lead_in <= tortoise_at {
         comes_back(start, tortoise_at, shape.period, step, same)
           and hare_at - tortoise_at < shape.period

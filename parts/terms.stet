@@ -17,6 +17,20 @@ pub spec fn comes_back<T>(
   same(state_at(start, at, step), state_at(start, at + gap, step))
 }
 
+// The sequence has this loop, which needn't be its smallest. In the claims and proofs, a `shape` is
+// any loop that the sequence might have, and a `known_loop` is the one that a caller gave.
+pub spec fn has_loop<T>(
+  start: T,
+  shape: Cycle,
+  step: fn(take T) -> T,
+  same: fn(T, T) -> Bool,
+) -> Bool {
+  comes_back(start, shape.lead_in, shape.period, step, same)
+}
+
+// The steps from the start to the end of a loop's first lap.
+pub spec fn length(shape: Cycle) -> Int { shape.lead_in + shape.period }
+
 // What the package asks of `same`: it's an equivalence, and stepping preserves it.
 pub spec fn is_lawful<T>(step: fn(take T) -> T, same: fn(T, T) -> Bool) -> Bool {
   (every a: T { same(a, a) })
@@ -42,14 +56,14 @@ pub spec fn is_enough<T>(
   same: fn(T, T) -> Bool,
 ) -> Bool {
   any shape: Cycle {
-    comes_back(start, shape.lead_in, shape.period, step, same)
-      and steps >= 4 * (shape.lead_in + shape.period)
+    has_loop(start, shape, step, same) and steps >= 4 * length(shape)
   }
 }
 
 // `steps` is enough for a jump that's given `known_loop`. If the sequence has that loop, its
 // lead_in + period is enough. If not, the jump may waste that many before it searches, but never
-// more than 18 times the real lead_in + period.
+// more than 18 times the real lead_in + period. proofs/bounds.stet shows where the numbers come
+// from.
 pub spec fn is_enough_with<T>(
   known_loop: Cycle?,
   steps: Int,
@@ -58,11 +72,10 @@ pub spec fn is_enough_with<T>(
   same: fn(T, T) -> Bool,
 ) -> Bool {
   known = known_loop else return is_enough(steps, start, step, same)
-  spare = steps - (known.lead_in + known.period)
-  (spare >= 0 and comes_back(start, known.lead_in, known.period, step, same)) or any shape: Cycle {
-    comes_back(start, shape.lead_in, shape.period, step, same)
-      and (spare >= 4 * (shape.lead_in + shape.period)
-        or steps >= 22 * (shape.lead_in + shape.period))
+  spare = steps - length(known)
+  (spare >= 0 and has_loop(start, known, step, same)) or any shape: Cycle {
+    has_loop(start, shape, step, same)
+      and (spare >= 4 * length(shape) or steps >= 22 * length(shape))
   }
 }
 

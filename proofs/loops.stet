@@ -1,12 +1,6 @@
 // Facts about a sequence and its loops.
 part of cycle
 
-spec fn has_loop<T>(start: T, shape: Cycle, step: fn(take T) -> T, same: fn(T, T) -> Bool) -> Bool {
-  comes_back(start, shape.lead_in, shape.period, step, same)
-}
-
-spec fn length(shape: Cycle) -> Int { shape.lead_in + shape.period }
-
 // Walking on from one step is the same as walking further from the start.
 proof fn steps_add_up<T>(start: T, at: Int, more: Int, step: fn(take T) -> T) {
   require at >= 0, more >= 0
@@ -90,7 +84,7 @@ proof fn first_gap_is_least<T>(
   require is_lawful(step, same), at >= 0, gap >= 1, comes_back(start, at, gap, step, same)
   require every sooner in 1..gap { not comes_back(start, at, sooner, step, same) }
   claim every shape: Cycle {
-    if comes_back(start, shape.lead_in, shape.period, step, same) {
+    if has_loop(start, shape, step, same) {
       gap <= shape.period and comes_back(start, shape.lead_in, gap, step, same)
     }
   } by {
@@ -116,6 +110,6 @@ proof fn loops_from_any_step<T>(
   } by {
     keeps_coming_back(start, shape.lead_in, shape.period, from + shape.lead_in, step, same)
     steps_add_up(start, from, shape.lead_in, step)
-    steps_add_up(start, from, shape.lead_in + shape.period, step)
+    steps_add_up(start, from, length(shape), step)
   }
 }

@@ -6,6 +6,14 @@ part of cycle
 // Those only go past `hare_at` if a known loop closed.
 spec data Stop { hare_at: Int, period: Int, steps_taken: Int }
 
+spec fn as_stop<Measure>(progress: Progress<Measure>) -> Stop {
+  Stop {
+    hare_at: progress.hare_at,
+    period: progress.lap?.period else 0,
+    steps_taken: progress.steps_taken,
+  }
+}
+
 spec fn no_lap(at: Int) -> Stop { Stop { hare_at: at, period: 0, steps_taken: at } }
 
 // The hare has the state at that step. If it has a lap, that was closed by the last step it took.
@@ -19,9 +27,7 @@ spec fn stops_at<T, Measure>(
   measure: fn(T, T) -> Measure,
 ) -> Bool {
   began = stop.steps_taken - stop.period
-  progress.hare_at == stop.hare_at
-    and progress.steps_taken == stop.steps_taken
-    and (progress.lap?.period else 0) == stop.period
+  as_stop(progress) == stop
     and 0 <= began <= stop.hare_at <= stop.steps_taken
     and identical(hare, state_at(start, stop.hare_at, step))
     and if progress.lap is some(lap) {
@@ -33,7 +39,6 @@ spec fn stops_at<T, Measure>(
     }
 }
 
-// The step where a search stops, and the period or else 0.
 spec fn stop_of_search<T>(
   start: T,
   tortoise_at: Int,
@@ -41,12 +46,15 @@ spec fn stop_of_search<T>(
   last: Int,
   step: fn(take T) -> T,
   same: fn(T, T) -> Bool,
-) -> (Int, Int) {
+) -> Stop {
   decreases last - hare_at
 
-  if hare_at >= last { return (hare_at, 0) }
+  if hare_at >= last { return no_lap(hare_at) }
   gap = hare_at + 1 - tortoise_at
-  if comes_back(start, tortoise_at, gap, step, same) { return (hare_at + 1, gap) }
+  if comes_back(start, tortoise_at, gap, step, same) {
+    return Stop { hare_at: hare_at + 1, period: gap, steps_taken: hare_at + 1 }
+  }
+
   waits_at = if gap > tortoise_at { hare_at + 1 } else { tortoise_at }
   stop_of_search(start, waits_at, hare_at + 1, last, step, same)
 }
@@ -73,9 +81,9 @@ spec fn shape_found<T>(
   step: fn(take T) -> T,
   same: fn(T, T) -> Bool,
 ) -> (Int, Int)? {
-  (at, period) = stop_of_search(start, 0, 0, max_steps, step, same)
-  if period == 0 or at + period > max_steps { return none }
-  lead_in = lead_in_end(start, 0, period, (max_steps - at - period) / 2, step, same)
+  Stop { period, steps_taken, .. } = stop_of_search(start, 0, 0, max_steps, step, same)
+  if period == 0 or steps_taken + period > max_steps { return none }
+  lead_in = lead_in_end(start, 0, period, (max_steps - steps_taken - period) / 2, step, same)
   if comes_back(start, lead_in, period, step, same) { (lead_in, period) } else { none }
 }
 
@@ -86,8 +94,8 @@ spec fn stop_of_search_from<T>(
   step: fn(take T) -> T,
   same: fn(T, T) -> Bool,
 ) -> Stop {
-  (at, period) = stop_of_search(state_at(start, from, step), 0, 0, last - from, step, same)
-  Stop { hare_at: from + at, period, steps_taken: from + at }
+  stop = stop_of_search(state_at(start, from, step), 0, 0, last - from, step, same)
+  Stop { ..stop, hare_at: from + stop.hare_at, steps_taken: from + stop.hare_at }
 }
 
 spec fn stop_of_leg<T>(
