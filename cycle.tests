@@ -1,13 +1,20 @@
+// The helpers that several sections use come first, and each section begins with its own.
+//
+//   1. Finding a loop    4. Known loops         7. Memory and copies
+//   2. Jumping           5. Limits and steps    8. Long loops and far targets
+//   3. Counters          6. Kinds of state      9. Counters that break their rule
 import big { Integer, Nat }
 import sim
 import tasks
 
+// ---- Helpers: small tools, and the plain ways that the calls are checked against ----
+
 fn equal<T: Equal>(a: T, b: T) -> Bool { a == b }
 
-// Counts up from 0, and drops back to the loop's first state after its last.
-fn next_in(shape: Cycle, state: Int) -> Int {
-  if state + 1 == shape.lead_in + shape.period { shape.lead_in } else { state + 1 }
-}
+fn nat(number: Count) -> Nat { Nat.from_u64(u64(number)) }
+fn power(base: u64, exponent: Size) -> Nat { Nat.from_u64(base).pow(exponent) }
+
+fn Landing.decimals(self) -> List<Text> { @readings.map(reading => reading.decimal()) }
 
 // The plain way to find a loop, which remembers every state.
 fn find_by_remembering<T: Key + Copy + Owned>(start: T, step: fn(T) -> T) -> Cycle {
@@ -26,11 +33,101 @@ fn walk<T: Copy + Owned>(start: T, steps: Int, step: fn(T) -> T) -> T {
   state
 }
 
+// ---- Helpers: sequences ----
+
+// Counts up from 0, and drops back to the loop's first state after its last.
+fn next_in(shape: Cycle, state: Int) -> Int {
+  if state + 1 == shape.lead_in + shape.period { shape.lead_in } else { state + 1 }
+}
+
+// Every loop of a small size, most of which are wrong for any one sequence.
+fn small_loops(most: Int) -> List<Cycle> {
+  var loops = List<Cycle>()
+  for lead_in in 0..=most {
+    for period in 1..=most { loops.push(Cycle { lead_in, period }) }
+  }
+
+  loops
+}
+
 // Any function from 32 states to themselves.
 type State = Int where 0 <= it < 32
 type Successors = [State; 32]
 
+fn double(number: Int) -> Int { number * 2 % 100 }
+
+const doubling_loop = Cycle { lead_in: 2, period: 20 }
+
+fn tripled(number: Int) -> Int { 3 * number }
+
+// Its age never repeats.
+type Dial { angle: Int, age: Int }
+
+fn Dial.turned(self) -> Dial { Dial { angle: (@angle + 90) % 360, age: @age + 1 } }
+fn same_angle(a: Dial, b: Dial) -> Bool { a.angle == b.angle }
+fn age(dial: Dial) -> Int { dial.age }
+
+const new_dial = Dial { angle: 0, age: 0 }
+
+// Steps 0 and 1 are as far apart as Ints can be. No later step is needed to see the loop.
+fn rising(dial: Dial) -> Int { [Int.min_value(), Int.max_value()][dial.age] }
+fn falling(dial: Dial) -> Int { [Int.max_value(), Int.min_value()][dial.age] }
+
+const widest_gain: i128 = (i128(1) << 64) - 1
+
+// A number that loops, and a total that doesn't.
+type Tally { number: Int, total: Int }
+
+fn same_number(a: Tally, b: Tally) -> Bool { a.number == b.number }
+fn total(tally: Tally) -> Int { tally.total }
+
+// Adds the number to the total, and moves on to the next number.
+fn Tally.then(self, next: Int) -> Tally { Tally { number: next, total: @total + @number } }
+
+fn summed(shape: Cycle, tally: Tally) -> Tally { tally.then(next_in(shape, tally.number)) }
+fn doubled(tally: Tally) -> Tally { tally.then(tally.number * 2 % 100) }
+
+const from_zero = Tally { number: 0, total: 0 }
+const from_one = Tally { number: 1, total: 0 }
+
+// The number is the token's square, and the total is its balance.
+const new_token = Tally { number: 0, total: 100 }
+
+fn moved(token: Tally) -> Tally {
+  (square, change) = [(1, 50), (2, -7), (3, 5), (4, -9), (2, 1)][token.number]
+  Tally { number: square, total: token.total + change }
+}
+
+// Any number of scores, each of which gains what it likes at each of the 32 states.
+type Score { start: i32, gains: [i32; 32] }
+type Game { at: State, scores: List<Int> }
+
+fn Game.new(at: State, scores: [Score]) -> Game {
+  Game { at, scores: scores.map(score => Int(score.start)) }
+}
+
+fn played(take game: Game, next: Successors, scores: [Score]) -> Game {
+  for index, score in scores { game.scores[index] += score.gains[game.at] }
+  game.at = next[game.at]
+  game
+}
+
+fn same_place(a: Game, b: Game) -> Bool { a.at == b.at }
+fn place(game: Game) -> Int { game.at }
+fn score(game: Game, index: Int) -> Int { game.scores[index] }
+
+// The last one reads the part that `same_place` compares.
+fn counters_for(scores: [Score]) -> List<Counter<Game>> {
+  var counters = List<Counter<Game>>()
+  for index in 0..scores.size { counters.push(score(_, index)) }
+  counters.push(place)
+  counters
+}
+
+// ---- 1. Finding a loop ----
+
 expect find(7, n => n, equal) == Cycle { lead_in: 0, period: 1 }
+
 expect find(1, n => n * 2 % 100, equal) == Cycle { lead_in: 2, period: 20 }
 
 test "every small lead-in and period is found" {
@@ -46,24 +143,12 @@ test "it finds the loop that remembering every state does" (start: State, next: 
   expect find(start, n => next[n], equal) == find_by_remembering(start, n => next[n])
 }
 
-test "a state can own memory" {
-  found = find(Text("abcabc"), word => "{word[1..]}{word[..1]}", equal)
-  expect found == Cycle { lead_in: 0, period: 3 }
-}
-
-test "a state can be a borrow" {
-  expect find("abc", word => word[min(1, word.size)..], equal) == Cycle { lead_in: 3, period: 1 }
-}
-
-// Its age never repeats.
-type Dial { angle: Int, age: Int }
-
-fn Dial.turned(self) -> Dial { Dial { angle: (@angle + 90) % 360, age: @age + 1 } }
-
 test "the caller's test decides which states are the same" {
   found = find(Dial { angle: 720, age: 0 }, dial => dial.turned(), (a, b) => a.angle == b.angle)
   expect found == Cycle { lead_in: 1, period: 4 }
 }
+
+// ---- 2. Jumping ----
 
 test "every short jump lands where stepping does" {
   for lead_in in 0..=17 {
@@ -101,67 +186,6 @@ test "a jump is right in what the caller's test looks at" {
   expect dial.angle == 270
 }
 
-// A pure function can't count its own calls, but a test can count a port's.
-port Counted {
-  next(shape: Cycle, state: Int) pure -> Int
-}
-
-type Shaped {}
-
-Shaped is Counted {
-  fn next(self, shape: Cycle, state: Int) -> Int { next_in(shape, state) }
-}
-
-with Counted = Shaped {}
-
-// Checks that `answer` succeeds under just those limits that cover the steps it needs, and that it
-// keeps to every limit. Returns the steps that it needs.
-fn try_every_limit<T: Equal + Owned>(expected: T, answer: fn(Count) -> T fails GaveUp) -> Int {
-  expect answer(Int.max_value()) == expected
-  needed = Counted.next.calls.size
-
-  for max_steps in 0..=needed + 1 {
-    calls_before = Counted.next.calls.size
-    if max_steps < needed {
-      expect answer(max_steps) fails GaveUp { max_steps }
-    } else {
-      expect answer(max_steps) == expected
-    }
-
-    expect Counted.next.calls.size - calls_before <= max_steps
-  }
-
-  needed
-}
-
-test "finding keeps to its limit, and gives up only when it has to" {
-  shape = Cycle { lead_in: each(0..10), period: each(1..10) }
-  needed = try_every_limit(shape, limit => find(0, n => Counted.next(shape, n), equal, limit))
-  expect needed <= 4 * (shape.lead_in + shape.period)
-}
-
-test "a jump keeps to its limit, and gives up only when it has to" {
-  shape = Cycle { lead_in: each(0, 1, 4, 7), period: each(1, 2, 5, 9) }
-  target = each(0, 1, 6, 20, 1001, 1002)
-  expected = walk(0, target, n => next_in(shape, n))
-  needed =
-    try_every_limit(expected, limit => jump(0, target, n => Counted.next(shape, n), equal, limit))
-  expect needed <= min(target, 4 * (shape.lead_in + shape.period))
-}
-
-test "a limit ends the search of a sequence that never loops" {
-  expect find(0, n => n + 1, equal, max_steps: 1000) fails GaveUp { max_steps: 1000 }
-  expect jump(0, 1001, n => n + 1, equal, max_steps: 1000) fails GaveUp { max_steps: 1000 }
-}
-
-test "a limit ends the search of a state that isn't equal to itself" {
-  expect find(0.0 / 0.0, x => x, (a, b) => a == b, max_steps: 100) fails GaveUp { .. }
-}
-
-expect "{GaveUp { max_steps: 50 }}" == "gave up at max_steps = 50, though there may still be a loop"
-
-fn power(base: u64, exponent: Size) -> Nat { Nat.from_u64(base).pow(exponent) }
-
 test "a big jump to a near step lands where stepping does" (
   start: State,
   next: Successors,
@@ -183,206 +207,7 @@ test "a big jump is right on both sides of the largest Int and the largest u64" 
 // Python's pow(2, 10**100, 1000) gives this.
 expect jump_big(1, power(10, 100), n => n * 2 % 1000, equal) == 376
 
-// The proofs only count calls of `step` and `same`. These two tests would run out of time if the
-// work between those grew with the square of a size.
-test "finding and jumping cope with a long lead-in and a long loop" {
-  shape = Cycle { lead_in: 1_000_000, period: 1_500_000 }
-  expect find(0, n => next_in(shape, n), equal) == shape
-  expect jump(0, 2_000_000 + 1_000_000_000 * shape.period, n => next_in(shape, n), equal)
-    == 2_000_000
-}
-
-test "a big jump copes with a long loop, and a step number of 64 million bits" {
-  shape = Cycle { lead_in: 500_000, period: (1 << 20) - 1 }
-
-  // Every power of 2^20 leaves 1 when it's divided by that period.
-  target = Nat.from_u64(1).shl(20 * 3_200_000)
-  expect jump_big(0, target, n => next_in(shape, n), equal) == 1 << 20
-}
-
-test "a big jump keeps to its limit, and gives up only when it has to" {
-  shape = Cycle { lead_in: each(0, 1, 4, 7), period: each(1, 2, 5, 10) }
-  offset = each(0, 1, 8)
-
-  // Each of those periods divides both 10^30 and 10.
-  target = power(10, 30).add(Nat.from_u64(u64(offset)))
-  expected = walk(0, 10 + offset, n => next_in(shape, n))
-  needed = try_every_limit(expected, limit => {
-    jump_big(0, target, n => Counted.next(shape, n), equal, limit)
-  })
-
-  expect needed <= 4 * (shape.lead_in + shape.period)
-}
-
-// Checks all three calls on any type that can be copied, so this won't compile if they ask for
-// more. `number` gives the Int that a state stands for.
-fn expect_same_as_ints<T: Copy>(
-  start: T,
-  next: Successors,
-  target: u8,
-  step: pure fn(take T) -> T,
-  number: pure fn(T) -> State,
-) {
-  shape = find_by_remembering(number(start), n => next[n])
-  expect find(start, step, (a, b) => number(a) == number(b)) == shape
-
-  near = walk(number(start), target, n => next[n])
-  expect number(jump(start, target, step, (a, b) => number(a) == number(b))) == near
-  expect number(jump_big(start, Nat.from_u64(target), step, (a, b) => number(a) == number(b)))
-    == near
-
-  // Whole laps are added to a step that's in the loop.
-  in_loop = shape.lead_in + target
-  far = power(10, 30).mul(Nat.from_u64(u64(shape.period))).add(Nat.from_u64(u64(in_loop)))
-  landing = jump_big(start, far, step, (a, b) => number(a) == number(b))
-  expect number(landing) == walk(number(start), in_loop, n => next[n])
-
-  // The second loop is usually wrong, and the third is too long.
-  for known_loop in [shape, Cycle { lead_in: 1, period: 2 }, Cycle { lead_in: 999, period: 999 }] {
-    told = jump_big(start, far, step, (a, b) => number(a) == number(b), known_loop: known_loop)
-    expect number(told) == number(landing)
-  }
-}
-
-test "states that own memory work as Ints do" (start: State, next: Successors, target: u8) {
-  expect_same_as_ints(
-    "x".repeat(start),
-    next,
-    target,
-    text => "x".repeat(next[text.size]),
-    text => text.size,
-  )
-}
-
-type Reader { table: [State], at: State }
-
-test "states that borrow memory work as Ints do" (start: State, next: Successors, target: u8) {
-  expect_same_as_ints(
-    Reader { table: next, at: start },
-    next,
-    target,
-    reader => Reader { ..reader, at: reader.table[reader.at] },
-    reader => reader.at,
-  )
-}
-
-fn without_first(word: Str) -> Str { word[min(1, word.size)..] }
-
-test "a jump can return a borrow of its start" {
-  word = Text("abcde")
-  expect jump(word[..], 2, without_first, equal) == "cde"
-  expect jump(word[..], 1000, without_first, equal) == ""
-  expect jump_big(word[..], Nat.from_u64(2), without_first, equal) == "cde"
-  expect jump_big(word[..], power(10, 100), without_first, equal) == ""
-}
-
-const state_size = 100_000
-
-// Builds a new large state each time, with its position in the first two bytes.
-fn next_large(shape: Cycle, state: [u8]) -> List<u8> {
-  position = state.be16(0) else panic("a state is longer than two bytes")
-  var next = List.filled(state_size, u8(0))
-  [high, low] = u16(next_in(shape, position)).be_bytes()
-  (next[0], next[1]) = (high, low)
-  next
-}
-
-test "a sequence of 500 large states needs room for only three besides the start" {
-  shape = Cycle { lead_in: 200, period: 300 }
-  start = List.filled(state_size, u8(0))
-  tasks.isolated(limits: tasks.Limits { memory: 4 * state_size - 1 }, () => {
-    expect find(start, state => next_large(shape, state), equal) == shape
-    near = jump(start, 1_000_000, state => next_large(shape, state), equal).be16(0)
-    far = jump_big(start, power(10, 100), state => next_large(shape, state), equal).be16(0)
-    expect near == 400 and far == 400
-  })
-}
-
-// The same step as `next_large`, but it changes the state that it's handed.
-fn next_in_place(shape: Cycle, take state: List<u8>) -> List<u8> {
-  position = state.be16(0) else panic("a state is longer than two bytes")
-  [high, low] = u16(next_in(shape, position)).be_bytes()
-  (state[0], state[1]) = (high, low)
-  state
-}
-
-// How many large states `work` allocates. Those are all copies if its step works in place.
-fn copies_made_by(work: fn() fails GaveUp) -> Int { sim.bytes_allocated(work) / state_size }
-
-test "a step that works in place isn't given a new copy of the state for each call" {
-  shape = Cycle { lead_in: each(0, 1024, 2000), period: each(1, 300, 1025) }
-  start = List.filled(state_size, u8(0))
-
-  // Each of at most two passes copies the start twice, and the tortoise copies the hare each time
-  // that its wait doubles.
-  most_copies = 4 + Nat.from_u64(u64(shape.lead_in + shape.period)).bit_length()
-
-  expect copies_made_by(() => {
-    expect find(start, state => next_in_place(shape, state), equal) == shape
-  }) <= most_copies
-
-  // The first is reached before the loop is seen, unless that's very short.
-  for target in [1000, 10_000] {
-    expected = walk(0, target, n => next_in(shape, n))
-    expect copies_made_by(() => {
-      landing = jump(start, target, state => next_in_place(shape, state), equal)
-      expect landing.be16(0) == expected
-    }) <= most_copies
-  }
-
-  // That's a whole number of laps beyond step 10,000.
-  far = power(10, 100).mul(Nat.from_u64(u64(shape.period))).add(Nat.from_u64(10_000))
-  for target in [Nat.from_u64(10_000), far] {
-    expected = walk(0, 10_000, n => next_in(shape, n))
-    expect copies_made_by(() => {
-      landing = jump_big(start, target, state => next_in_place(shape, state), equal)
-      expect landing.be16(0) == expected
-    }) <= most_copies
-  }
-}
-
-fn same_angle(a: Dial, b: Dial) -> Bool { a.angle == b.angle }
-fn age(dial: Dial) -> Int { dial.age }
-
-const new_dial = Dial { angle: 0, age: 0 }
-
-test "a dial that counts its turns gains four in a lap" {
-  expect find_with_counters(new_dial, dial => dial.turned(), same_angle, [age])
-    == CycleWithGains { lead_in: 0, period: 4, gains: [4] }
-}
-
-// A number that loops, and a total that doesn't.
-type Tally { number: Int, total: Int }
-
-fn same_number(a: Tally, b: Tally) -> Bool { a.number == b.number }
-fn total(tally: Tally) -> Int { tally.total }
-
-// Adds the number to the total, and moves on to the next number.
-fn Tally.then(self, next: Int) -> Tally { Tally { number: next, total: @total + @number } }
-
-fn summed(shape: Cycle, tally: Tally) -> Tally { tally.then(next_in(shape, tally.number)) }
-fn doubled(tally: Tally) -> Tally { tally.then(tally.number * 2 % 100) }
-
-const from_zero = Tally { number: 0, total: 0 }
-const from_one = Tally { number: 1, total: 0 }
-
-test "what's gained in the lead-in is no part of a lap's gain" {
-  expect find_with_counters(from_one, doubled, same_number, [total])
-    == CycleWithGains { lead_in: 2, period: 20, gains: [1000] }
-}
-
-// The number is the token's square, and the total is its balance.
-const new_token = Tally { number: 0, total: 100 }
-
-fn moved(token: Tally) -> Tally {
-  (square, change) = [(1, 50), (2, -7), (3, 5), (4, -9), (2, 1)][token.number]
-  Tally { number: square, total: token.total + change }
-}
-
-test "a gain can be negative" {
-  expect find_with_counters(new_token, moved, same_number, [total])
-    == CycleWithGains { lead_in: 2, period: 3, gains: [-3] }
-}
+// ---- 3. Counters ----
 
 // The live cells of a Game of Life on a board with no edges.
 type Cells = Set<(Int, Int)>
@@ -422,11 +247,6 @@ fn is_shift(a: Cells, b: Cells) -> Bool {
   Set.of(a.map(((x, y)) => (x + dx, y + dy))) == b
 }
 
-test "a glider gains one cell each way in a lap, and doesn't grow" {
-  expect find_with_counters(glider(), next_generation, is_shift, [least_x, least_y, population])
-    == CycleWithGains { lead_in: 0, period: 4, gains: [1, 1, 0] }
-}
-
 // The number is 1 when the switch is on.
 fn flipped(switch: Tally) -> Tally {
   Tally { number: 1 - switch.number, total: switch.total + (1 << 40) }
@@ -436,54 +256,36 @@ fn extreme(switch: Tally) -> Int {
   if switch.number == 0 { Int.min_value() } else { Int.max_value() }
 }
 
+fn scaled_age(dial: Dial, scale: Int) -> Int { scale * dial.age }
+
+test "a dial that counts its turns gains four in a lap" {
+  expect find_with_counters(new_dial, dial => dial.turned(), same_angle, [age])
+    == CycleWithGains { lead_in: 0, period: 4, gains: [4] }
+}
+
+test "what's gained in the lead-in is no part of a lap's gain" {
+  expect find_with_counters(from_one, doubled, same_number, [total])
+    == CycleWithGains { lead_in: 2, period: 20, gains: [1000] }
+}
+
+test "a gain can be negative" {
+  expect find_with_counters(new_token, moved, same_number, [total])
+    == CycleWithGains { lead_in: 2, period: 3, gains: [-3] }
+}
+
+test "a glider gains one cell each way in a lap, and doesn't grow" {
+  expect find_with_counters(glider(), next_generation, is_shift, [least_x, least_y, population])
+    == CycleWithGains { lead_in: 0, period: 4, gains: [1, 1, 0] }
+}
+
 test "a step can take a counter from the smallest Int to the largest" {
   expect find_with_counters(from_zero, flipped, same_number, [extreme, total])
     == CycleWithGains { lead_in: 0, period: 2, gains: [0, 1 << 41] }
 }
 
-// Steps 0 and 1 are as far apart as Ints can be. No later step is needed to see the loop.
-fn rising(dial: Dial) -> Int { [Int.min_value(), Int.max_value()][dial.age] }
-fn falling(dial: Dial) -> Int { [Int.max_value(), Int.min_value()][dial.age] }
-
-const widest_gain: i128 = (i128(1) << 64) - 1
-
 test "a gain needn't fit in an Int" {
   expect find_with_counters(new_dial, dial => dial.turned(), (_, _) => true, [rising, falling])
     == CycleWithGains { lead_in: 0, period: 1, gains: [widest_gain, -widest_gain] }
-}
-
-fn tripled(number: Int) -> Int { 3 * number }
-
-test "a limit ends a search with counters that never loops" {
-  expect find_with_counters(0, n => n + 1, equal, [tripled], max_steps: 1000) fails GaveUp {
-    max_steps: 1000,
-  }
-}
-
-// Any number of scores, each of which gains what it likes at each of the 32 states.
-type Score { start: i32, gains: [i32; 32] }
-type Game { at: State, scores: List<Int> }
-
-fn Game.new(at: State, scores: [Score]) -> Game {
-  Game { at, scores: scores.map(score => Int(score.start)) }
-}
-
-fn played(take game: Game, next: Successors, scores: [Score]) -> Game {
-  for index, score in scores { game.scores[index] += score.gains[game.at] }
-  game.at = next[game.at]
-  game
-}
-
-fn same_place(a: Game, b: Game) -> Bool { a.at == b.at }
-fn place(game: Game) -> Int { game.at }
-fn score(game: Game, index: Int) -> Int { game.scores[index] }
-
-// The last one reads the part that `same_place` compares.
-fn counters_for(scores: [Score]) -> List<Counter<Game>> {
-  var counters = List<Counter<Game>>()
-  for index in 0..scores.size { counters.push(score(_, index)) }
-  counters.push(place)
-  counters
 }
 
 test "every lap from the lead-in on changes each counter by its gain" (
@@ -502,59 +304,15 @@ test "every lap from the lead-in on changes each counter by its gain" (
   expect found.gains == counters.map(counter => i128(counter(after) - counter(before)))
 }
 
-// The answer, or none for giving up, and how often `Counted.next` was called for it.
-fn outcome<T: Owned>(answer: fn() -> T fails GaveUp) -> (T?, Int) {
-  calls_before = Counted.next.calls.size
-  answered: T? = answer() catch _ { none }
-  (answered, Counted.next.calls.size - calls_before)
-}
-
-fn counted(shape: Cycle, tally: Tally) -> Tally { tally.then(Counted.next(shape, tally.number)) }
-
-test "counters change neither the loop that's found, nor the steps that it takes" {
-  shape = Cycle { lead_in: each(0, 1, 4, 7), period: each(1, 2, 5, 9) }
-  for limit in 0..=4 * (shape.lead_in + shape.period) {
-    plain = outcome(() => find(from_zero, tally => counted(shape, tally), same_number, limit))
-    expect plain == outcome(() => {
-      found =
-        find_with_counters(from_zero, tally => counted(shape, tally), same_number, [total], limit)
-      Cycle { lead_in: found.lead_in, period: found.period }
-    })
-  }
-}
-
-test "finding the loop of the doubled numbers gives up at the same limits with a counter" {
-  limit = each(0..=100)
-  if outcome(() => find(from_one, doubled, same_number, limit)).0 is none {
-    expect find_with_counters(from_one, doubled, same_number, [total], limit) fails GaveUp {
-      max_steps: limit,
-    }
-  } else {
-    expect find_with_counters(from_one, doubled, same_number, [total], limit).gains == [1000]
-  }
-}
-
 test "a call needn't have any counters" {
   expect find_with_counters(from_one, doubled, same_number, [])
     == CycleWithGains { lead_in: 2, period: 20, gains: [] }
 }
 
-fn nat(number: Count) -> Nat { Nat.from_u64(u64(number)) }
-
-fn Landing.decimals(self) -> List<Text> { @readings.map(reading => reading.decimal()) }
-
 test "a jump brings a dial's count up to date, though not the one inside the state" {
   landing = jump_with_counters(new_dial, nat(1_000_003), dial => dial.turned(), same_angle, [age])
   expect landing.state == Dial { angle: 270, age: 7 }
   expect landing.decimals() == ["1000003"]
-}
-
-fn squared_age(dial: Dial) -> Int { dial.age * dial.age }
-
-test "the README's counter that breaks the rule gets the wrong reading that it shows" {
-  landing =
-    jump_with_counters(new_dial, nat(1_000_003), dial => dial.turned(), same_angle, [squared_age])
-  expect landing.decimals() == ["10000009"]
 }
 
 test "a jump adds up the lead-in, the whole laps and the steps that are left" {
@@ -606,22 +364,6 @@ test "a jump can skip laps whose gain doesn't fit in an Int" {
     == [gained.add_int(Int.min_value()), gained.neg().add_int(Int.max_value())]
 }
 
-test "a jump with counters doesn't need a loop, but then it needs every step" {
-  landing = jump_with_counters(0, nat(1000), n => n + 1, equal, [tripled], max_steps: 1000)
-  expect landing.state == 1000 and landing.decimals() == ["3000"]
-
-  for target in [nat(1000), power(10, 30)] {
-    expect jump_with_counters(
-      0,
-      target,
-      n => n + 1,
-      equal,
-      [tripled],
-      max_steps: 999,
-    ) fails GaveUp { max_steps: 999 }
-  }
-}
-
 test "a jump with counters takes no step beyond its last, which here would overflow" {
   expect jump_with_counters(1, nat(62), n => n * 2, equal, []).state == 1 << 62
 }
@@ -660,70 +402,6 @@ test "every short jump reads what stepping does" {
   }
 }
 
-// The whole state is compared, with its stale total.
-test "counters change neither the state that a jump gives, nor the steps that it takes" {
-  shape = Cycle { lead_in: each(0, 1, 4, 7), period: each(1, 2, 5, 9) }
-  near = [0, 1, 6, 7, 8, 20, 1001, Int.max_value()].map(target => nat(target))
-  for target in near + [power(2, 63), power(10, 30)] {
-    for limit in 0..=4 * (shape.lead_in + shape.period) {
-      plain = outcome(
-        () => jump_big(from_zero, target, tally => counted(shape, tally), same_number, limit)
-      )
-      expect plain == outcome(() => {
-        jump_with_counters(
-          from_zero,
-          target,
-          tally => counted(shape, tally),
-          same_number,
-          [total],
-          limit,
-        ).state
-      })
-    }
-  }
-}
-
-test "a jump over the doubled numbers gives up at the same limits with a counter" {
-  limit = each(0..=100)
-  for target in [nat(0), nat(1), nat(21), nat(22), nat(60), power(10, 30)] {
-    if outcome(() => jump_big(from_one, target, doubled, same_number, limit)).0 is none {
-      expect jump_with_counters(
-        from_one,
-        target,
-        doubled,
-        same_number,
-        [total],
-        limit,
-      ) fails GaveUp { max_steps: limit }
-    } else {
-      expect jump_with_counters(from_one, target, doubled, same_number, [total], limit)
-        == jump_with_counters(from_one, target, doubled, same_number, [total])
-    }
-  }
-}
-
-test "counters cope with a long lead-in and a long loop" {
-  shape = Cycle { lead_in: 1_000_000, period: 1_000_000 }
-  expect find_with_counters(from_zero, tally => summed(shape, tally), same_number, [total])
-    == CycleWithGains { lead_in: 1_000_000, period: 1_000_000, gains: [1_499_999_500_000] }
-
-  target = nat(10.pow(18) + 5)
-  landing =
-    jump_with_counters(from_zero, target, tally => summed(shape, tally), same_number, [total])
-  expect landing.state.number == 1_000_005
-  expect landing.decimals() == ["1499999499999000005000010"]
-}
-
-// This would run out of time if the work grew with the square of the digits.
-test "a jump with counters copes with a step number of 64 million bits" {
-  target = nat(1).shl(64_000_000).add(nat(3))
-  landing = jump_with_counters(new_dial, target, dial => dial.turned(), same_angle, [age])
-  is_exact = landing.readings == [target.to_integer()]
-  expect landing.state.angle == 270 and is_exact
-}
-
-fn scaled_age(dial: Dial, scale: Int) -> Int { scale * dial.age }
-
 test "a call can have very many counters, and keeps their order" {
   scales = List.filled_by(50_000, index => 25_000 - index)
   counters = scales.map(scale => scaled_age(_, scale))
@@ -735,62 +413,13 @@ test "a call can have very many counters, and keeps their order" {
   expect landing.readings == scales.map(scale => Integer.from_int(1_000_003 * scale))
 }
 
-fn length(word: Str) -> Int { word.size }
+// ---- 4. Known loops ----
 
-test "a counter can read a state that's a borrow" {
-  word = Text("abcde")
-  expect find_with_counters(word[..], without_first, equal, [length]).gains == [0]
+fn next_random(seed: Int) -> Int { (25_173 * seed + 13_849) % 65_536 }
 
-  near = jump_with_counters(word[..], nat(2), without_first, equal, [length])
-  expect near.state == "cde" and near.decimals() == ["3"]
-
-  far = jump_with_counters(word[..], power(10, 100), without_first, equal, [length])
-  expect far.state == "" and far.decimals() == ["0"]
+fn collatz(number: Int) -> Int {
+  if number % 2 == 0 { number / 2 } else { 3 * number + 1 }
 }
-
-fn position(state: List<u8>) -> Int { state.be16(0) else panic("a state is longer than two bytes") }
-
-test "counters need no room for a fourth large state" {
-  shape = Cycle { lead_in: 200, period: 300 }
-  start = List.filled(state_size, u8(0))
-  tasks.isolated(limits: tasks.Limits { memory: 4 * state_size - 1 }, () => {
-    expect find_with_counters(start, state => next_large(shape, state), equal, [position]).gains
-      == [0]
-
-    // The first is reached before the loop is seen.
-    for target in [nat(400), nat(1_000_000), power(10, 100)] {
-      landing =
-        jump_with_counters(start, target, state => next_large(shape, state), equal, [position])
-      expect landing.decimals() == ["400"]
-    }
-  })
-}
-
-test "counters cost no copy of the state" {
-  shape = Cycle { lead_in: each(0, 1024, 2000), period: each(1, 300, 1025) }
-  start = List.filled(state_size, u8(0))
-  counters: List<Counter<List<u8>>> = [position, position]
-
-  plain_find =
-    copies_made_by(() => { _ = find(start, state => next_in_place(shape, state), equal) })
-  expect plain_find == copies_made_by(() => {
-    _ = find_with_counters(start, state => next_in_place(shape, state), equal, counters)
-  })
-
-  for target in [nat(0), nat(1000), nat(10_000), power(10, 100)] {
-    plain_jump = copies_made_by(() => {
-      _ = jump_big(start, target, state => next_in_place(shape, state), equal)
-    })
-
-    expect plain_jump == copies_made_by(() => {
-      _ = jump_with_counters(start, target, state => next_in_place(shape, state), equal, counters)
-    })
-  }
-}
-
-fn double(number: Int) -> Int { number * 2 % 100 }
-
-const doubling_loop = Cycle { lead_in: 2, period: 20 }
 
 test "a loop that was found lets a jump do with its lead-in plus its period" {
   found = find(1, double, equal)
@@ -809,16 +438,6 @@ test "a jump with a known loop can end in the lead-in, in the first lap or just 
   expect jump_big(1, nat(target), double, equal, limit, doubling_loop) == number
 }
 
-test "a jump with a known loop gives up if its limit is too low" {
-  (target, max_steps) = each((10, 9), (1_000_000_000_007, 6))
-  expect jump(1, target, double, equal, max_steps, doubling_loop) fails GaveUp { max_steps }
-  expect jump_big(1, nat(target), double, equal, max_steps, doubling_loop) fails GaveUp {
-    max_steps,
-  }
-}
-
-fn next_random(seed: Int) -> Int { (25_173 * seed + 13_849) % 65_536 }
-
 test "a generator's loop can be written out" {
   known_loop = Cycle { lead_in: 0, period: 65_536 }
   expect jump(0, 10.pow(18) + 12_345, next_random, equal, 65_536, known_loop) == 23_809
@@ -831,39 +450,17 @@ test "a known loop can be one state long" {
   expect jump_big(1000, power(10, 30), n => n / 2, equal, 11, known_loop) == 0
 }
 
-test "a jump with a known loop stops at its target or at the first lap's end" {
-  shape = Cycle { lead_in: each(0, 1, 4, 7), period: each(1, 2, 5, 9) }
-  target = each(0, 1, 5, 6, 7, 15, 16, 17, 1001, 1002)
-  expected = walk(0, target, n => next_in(shape, n))
-  needed = try_every_limit(expected, limit => {
-    jump(0, target, n => Counted.next(shape, n), equal, limit, shape)
-  })
-
-  expect needed == min(target, shape.lead_in + shape.period)
+test "Collatz's sequence from 27 has a long lead-in and a short loop" {
+  found = find(27, collatz, equal)
+  expect found == Cycle { lead_in: 109, period: 3 }
+  expect jump(27, 77, collatz, equal) == 9232
+  expect jump_big(27, power(10, 100), collatz, equal, max_steps: 112, known_loop: found) == 4
 }
 
-test "a big jump with a known loop stops at the first lap's end" {
-  shape = Cycle { lead_in: each(0, 1, 4, 7), period: each(1, 2, 5, 10) }
-  offset = each(0, 1, 8)
-
-  // Each of those periods divides both 10^30 and 10.
-  target = power(10, 30).add(nat(offset))
-  expected = walk(0, 10 + offset, n => next_in(shape, n))
-  needed = try_every_limit(expected, limit => {
-    jump_big(0, target, n => Counted.next(shape, n), equal, limit, shape)
-  })
-
-  expect needed == shape.lead_in + shape.period
-}
-
-// Every loop of a small size, most of which are wrong for any one sequence.
-fn small_loops(most: Int) -> List<Cycle> {
-  var loops = List<Cycle>()
-  for lead_in in 0..=most {
-    for period in 1..=most { loops.push(Cycle { lead_in, period }) }
-  }
-
-  loops
+test "a loop that was found from one start also serves from a later one" {
+  expect find(4, double, equal) == Cycle { lead_in: 0, period: 20 }
+  expect jump(4, 1_000_000_000_007, double, equal, 22, doubling_loop) == 12
+  expect jump(4, 1_000_000_000_007, double, equal, 21, doubling_loop) fails GaveUp { max_steps: 21 }
 }
 
 test "a jump lands where stepping does, whatever loop it's given" {
@@ -875,30 +472,6 @@ test "a jump lands where stepping does, whatever loop it's given" {
         limit = if is_right { min(target, known_loop.lead_in + known_loop.period) } else { target }
         expect jump(0, target, n => next_in(shape, n), equal, limit, known_loop) == state
         state = next_in(shape, state)
-      }
-    }
-  }
-}
-
-test "a jump with a wrong loop keeps to its limit, and gives up only when it has to" {
-  shape = Cycle { lead_in: 4, period: 5 }
-  known_loop = Cycle { lead_in: each(0, 3, 4), period: each(1, 4, 6) }
-  needed = try_every_limit(5, limit => {
-    jump_big(0, power(10, 30), n => Counted.next(shape, n), equal, limit, known_loop)
-  })
-
-  expect needed <= known_loop.lead_in + known_loop.period + 4 * (shape.lead_in + shape.period)
-}
-
-test "whatever loop a jump is given, its limit only decides where it gives up" {
-  target = each(9, 1001)
-  for shape in small_loops(3) {
-    for known_loop in small_loops(14) {
-      (landed, needed) =
-        outcome(() => jump(0, target, n => Counted.next(shape, n), equal, known_loop: known_loop))
-      for limit in 0..=needed + 30 {
-        limited = outcome(() => jump(0, target, n => next_in(shape, n), equal, limit, known_loop)).0
-        expect limited == if limit < needed { none } else { landed }
       }
     }
   }
@@ -923,19 +496,17 @@ test "a jump with a known loop brings a balance up to date" {
   expect far.readings == [Integer.from_int(143).sub(power(10, 30).to_integer())]
 }
 
-test "a known loop can have a long lead-in and a long lap" {
-  shape = Cycle { lead_in: 1_000_000, period: 1_000_000 }
-  landing = jump_with_counters(
-    from_zero,
-    nat(10.pow(18) + 5),
-    tally => summed(shape, tally),
-    same_number,
-    [total],
-    max_steps: 2_000_000,
-    known_loop: shape,
-  )
-  expect landing.state.number == 1_000_005
-  expect landing.decimals() == ["1499999499999000005000010"]
+test "a loop that was found with counters serves a jump with them, or with none" {
+  found = find_with_counters(from_one, doubled, same_number, [total])
+  known_loop = Cycle { lead_in: found.lead_in, period: found.period }
+  target = power(10, 100)
+
+  landing = jump_with_counters(from_one, target, doubled, same_number, [total], 22, known_loop)
+  expect landing.state.number == 76
+  expect landing.readings == [power(10, 101).to_integer().mul_int(5).sub_int(125)]
+
+  uncounted = jump_with_counters(from_one, target, doubled, same_number, [], 22, known_loop)
+  expect uncounted.state.number == 76 and uncounted.readings.is_empty()
 }
 
 test "a jump reads what stepping does, with the loop that was found or with any other" (
@@ -983,33 +554,6 @@ test "no known loop, right or wrong, changes a reading" {
   }
 }
 
-// The whole state is compared, with its stale total.
-test "with a known loop too, counters change neither the state nor the steps that are taken" {
-  shape = Cycle { lead_in: 2, period: 3 }
-  (lead_in, period) = each((2, 3), (4, 6), (20, 3), (2, 30), (1, 3), (2, 4))
-  known_loop = Cycle { lead_in, period }
-  near = [0, 1, 4, 5, 6, 7, 20, 1001, Int.max_value()].map(target => nat(target))
-  for target in near + [power(2, 63), power(10, 30)] {
-    for limit in 0..=40 {
-      plain = outcome(() => {
-        jump_big(from_zero, target, tally => counted(shape, tally), same_number, limit, known_loop)
-      })
-
-      expect plain == outcome(() => {
-        jump_with_counters(
-          from_zero,
-          target,
-          tally => counted(shape, tally),
-          same_number,
-          [total],
-          limit,
-          known_loop,
-        ).state
-      })
-    }
-  }
-}
-
 test "a known lap's gain needn't fit in an Int" {
   target = power(10, 30)
   landing = jump_with_counters(
@@ -1039,6 +583,272 @@ test "a known loop that's far too long doesn't slow a jump down" {
   }
 }
 
+// ---- 5. Limits and steps ----
+
+// A pure function can't count its own calls, but a test can count a port's.
+port Counted {
+  next(shape: Cycle, state: Int) pure -> Int
+}
+
+type Shaped {}
+
+Shaped is Counted {
+  fn next(self, shape: Cycle, state: Int) -> Int { next_in(shape, state) }
+}
+
+with Counted = Shaped {}
+
+fn counted(shape: Cycle, tally: Tally) -> Tally { tally.then(Counted.next(shape, tally.number)) }
+
+// Checks that `answer` succeeds under just those limits that cover the steps it needs, and that it
+// keeps to every limit. Returns the steps that it needs.
+fn try_every_limit<T: Equal + Owned>(expected: T, answer: fn(Count) -> T fails GaveUp) -> Int {
+  expect answer(Int.max_value()) == expected
+  needed = Counted.next.calls.size
+
+  for max_steps in 0..=needed + 1 {
+    calls_before = Counted.next.calls.size
+    if max_steps < needed {
+      expect answer(max_steps) fails GaveUp { max_steps }
+    } else {
+      expect answer(max_steps) == expected
+    }
+
+    expect Counted.next.calls.size - calls_before <= max_steps
+  }
+
+  needed
+}
+
+// The answer, or none for giving up, and how often `Counted.next` was called for it.
+fn outcome<T: Owned>(answer: fn() -> T fails GaveUp) -> (T?, Int) {
+  calls_before = Counted.next.calls.size
+  answered: T? = answer() catch _ { none }
+  (answered, Counted.next.calls.size - calls_before)
+}
+
+expect "{GaveUp { max_steps: 50 }}" == "gave up at max_steps = 50, though there may still be a loop"
+
+test "finding keeps to its limit, and gives up only when it has to" {
+  shape = Cycle { lead_in: each(0..10), period: each(1..10) }
+  needed = try_every_limit(shape, limit => find(0, n => Counted.next(shape, n), equal, limit))
+  expect needed <= 4 * (shape.lead_in + shape.period)
+}
+
+test "finding the loop of the doubled numbers takes 75 steps" {
+  expect find(1, double, equal, max_steps: 74) fails GaveUp { max_steps: 74 }
+  expect find(1, double, equal, max_steps: 75) == Cycle { lead_in: 2, period: 20 }
+}
+
+test "a jump keeps to its limit, and gives up only when it has to" {
+  shape = Cycle { lead_in: each(0, 1, 4, 7), period: each(1, 2, 5, 9) }
+  target = each(0, 1, 6, 20, 1001, 1002)
+  expected = walk(0, target, n => next_in(shape, n))
+  needed =
+    try_every_limit(expected, limit => jump(0, target, n => Counted.next(shape, n), equal, limit))
+  expect needed <= min(target, 4 * (shape.lead_in + shape.period))
+}
+
+test "a big jump keeps to its limit, and gives up only when it has to" {
+  shape = Cycle { lead_in: each(0, 1, 4, 7), period: each(1, 2, 5, 10) }
+  offset = each(0, 1, 8)
+
+  // Each of those periods divides both 10^30 and 10.
+  target = power(10, 30).add(Nat.from_u64(u64(offset)))
+  expected = walk(0, 10 + offset, n => next_in(shape, n))
+  needed = try_every_limit(expected, limit => {
+    jump_big(0, target, n => Counted.next(shape, n), equal, limit)
+  })
+
+  expect needed <= 4 * (shape.lead_in + shape.period)
+}
+
+test "a limit ends the search of a sequence that never loops" {
+  expect find(0, n => n + 1, equal, max_steps: 1000) fails GaveUp { max_steps: 1000 }
+  expect jump(0, 1001, n => n + 1, equal, max_steps: 1000) fails GaveUp { max_steps: 1000 }
+}
+
+test "a limit ends the search of a state that isn't equal to itself" {
+  expect find(0.0 / 0.0, x => x, (a, b) => a == b, max_steps: 100) fails GaveUp { .. }
+}
+
+test "a limit ends a search with counters that never loops" {
+  expect find_with_counters(0, n => n + 1, equal, [tripled], max_steps: 1000) fails GaveUp {
+    max_steps: 1000,
+  }
+}
+
+test "a jump with counters doesn't need a loop, but then it needs every step" {
+  landing = jump_with_counters(0, nat(1000), n => n + 1, equal, [tripled], max_steps: 1000)
+  expect landing.state == 1000 and landing.decimals() == ["3000"]
+
+  for target in [nat(1000), power(10, 30)] {
+    expect jump_with_counters(
+      0,
+      target,
+      n => n + 1,
+      equal,
+      [tripled],
+      max_steps: 999,
+    ) fails GaveUp { max_steps: 999 }
+  }
+}
+
+test "counters change neither the loop that's found, nor the steps that it takes" {
+  shape = Cycle { lead_in: each(0, 1, 4, 7), period: each(1, 2, 5, 9) }
+  for limit in 0..=4 * (shape.lead_in + shape.period) {
+    plain = outcome(() => find(from_zero, tally => counted(shape, tally), same_number, limit))
+    expect plain == outcome(() => {
+      found =
+        find_with_counters(from_zero, tally => counted(shape, tally), same_number, [total], limit)
+      Cycle { lead_in: found.lead_in, period: found.period }
+    })
+  }
+}
+
+test "finding the loop of the doubled numbers gives up at the same limits with a counter" {
+  limit = each(0..=100)
+  if outcome(() => find(from_one, doubled, same_number, limit)).0 is none {
+    expect find_with_counters(from_one, doubled, same_number, [total], limit) fails GaveUp {
+      max_steps: limit,
+    }
+  } else {
+    expect find_with_counters(from_one, doubled, same_number, [total], limit).gains == [1000]
+  }
+}
+
+// The whole state is compared, with its stale total.
+test "counters change neither the state that a jump gives, nor the steps that it takes" {
+  shape = Cycle { lead_in: each(0, 1, 4, 7), period: each(1, 2, 5, 9) }
+  near = [0, 1, 6, 7, 8, 20, 1001, Int.max_value()].map(target => nat(target))
+  for target in near + [power(2, 63), power(10, 30)] {
+    for limit in 0..=4 * (shape.lead_in + shape.period) {
+      plain = outcome(
+        () => jump_big(from_zero, target, tally => counted(shape, tally), same_number, limit)
+      )
+      expect plain == outcome(() => {
+        jump_with_counters(
+          from_zero,
+          target,
+          tally => counted(shape, tally),
+          same_number,
+          [total],
+          limit,
+        ).state
+      })
+    }
+  }
+}
+
+test "a jump over the doubled numbers gives up at the same limits with a counter" {
+  limit = each(0..=100)
+  for target in [nat(0), nat(1), nat(21), nat(22), nat(60), power(10, 30)] {
+    if outcome(() => jump_big(from_one, target, doubled, same_number, limit)).0 is none {
+      expect jump_with_counters(
+        from_one,
+        target,
+        doubled,
+        same_number,
+        [total],
+        limit,
+      ) fails GaveUp { max_steps: limit }
+    } else {
+      expect jump_with_counters(from_one, target, doubled, same_number, [total], limit)
+        == jump_with_counters(from_one, target, doubled, same_number, [total])
+    }
+  }
+}
+
+test "a jump with a known loop gives up if its limit is too low" {
+  (target, max_steps) = each((10, 9), (1_000_000_000_007, 6))
+  expect jump(1, target, double, equal, max_steps, doubling_loop) fails GaveUp { max_steps }
+  expect jump_big(1, nat(target), double, equal, max_steps, doubling_loop) fails GaveUp {
+    max_steps,
+  }
+}
+
+test "a jump with a known loop stops at its target or at the first lap's end" {
+  shape = Cycle { lead_in: each(0, 1, 4, 7), period: each(1, 2, 5, 9) }
+  target = each(0, 1, 5, 6, 7, 15, 16, 17, 1001, 1002)
+  expected = walk(0, target, n => next_in(shape, n))
+  needed = try_every_limit(expected, limit => {
+    jump(0, target, n => Counted.next(shape, n), equal, limit, shape)
+  })
+
+  expect needed == min(target, shape.lead_in + shape.period)
+}
+
+test "a big jump with a known loop stops at the first lap's end" {
+  shape = Cycle { lead_in: each(0, 1, 4, 7), period: each(1, 2, 5, 10) }
+  offset = each(0, 1, 8)
+
+  // Each of those periods divides both 10^30 and 10.
+  target = power(10, 30).add(nat(offset))
+  expected = walk(0, 10 + offset, n => next_in(shape, n))
+  needed = try_every_limit(expected, limit => {
+    jump_big(0, target, n => Counted.next(shape, n), equal, limit, shape)
+  })
+
+  expect needed == shape.lead_in + shape.period
+}
+
+// The whole state is compared, with its stale total.
+test "with a known loop too, counters change neither the state nor the steps that are taken" {
+  shape = Cycle { lead_in: 2, period: 3 }
+  (lead_in, period) = each((2, 3), (4, 6), (20, 3), (2, 30), (1, 3), (2, 4))
+  known_loop = Cycle { lead_in, period }
+  near = [0, 1, 4, 5, 6, 7, 20, 1001, Int.max_value()].map(target => nat(target))
+  for target in near + [power(2, 63), power(10, 30)] {
+    for limit in 0..=40 {
+      plain = outcome(() => {
+        jump_big(from_zero, target, tally => counted(shape, tally), same_number, limit, known_loop)
+      })
+
+      expect plain == outcome(() => {
+        jump_with_counters(
+          from_zero,
+          target,
+          tally => counted(shape, tally),
+          same_number,
+          [total],
+          limit,
+          known_loop,
+        ).state
+      })
+    }
+  }
+}
+
+test "a jump with a wrong loop keeps to its limit, and gives up only when it has to" {
+  shape = Cycle { lead_in: 4, period: 5 }
+  known_loop = Cycle { lead_in: each(0, 3, 4), period: each(1, 4, 6) }
+  needed = try_every_limit(5, limit => {
+    jump_big(0, power(10, 30), n => Counted.next(shape, n), equal, limit, known_loop)
+  })
+
+  expect needed <= known_loop.lead_in + known_loop.period + 4 * (shape.lead_in + shape.period)
+}
+
+test "a jump over the doubled numbers takes 87 steps if its known loop leaves out the lead-in" {
+  known_loop = Cycle { lead_in: 0, period: 20 }
+  expect jump(1, 1_000_000_000_007, double, equal, 86, known_loop) fails GaveUp { max_steps: 86 }
+  expect jump(1, 1_000_000_000_007, double, equal, 87, known_loop) == 28
+}
+
+test "whatever loop a jump is given, its limit only decides where it gives up" {
+  target = each(9, 1001)
+  for shape in small_loops(3) {
+    for known_loop in small_loops(14) {
+      (landed, needed) =
+        outcome(() => jump(0, target, n => Counted.next(shape, n), equal, known_loop: known_loop))
+      for limit in 0..=needed + 30 {
+        limited = outcome(() => jump(0, target, n => next_in(shape, n), equal, limit, known_loop)).0
+        expect limited == if limit < needed { none } else { landed }
+      }
+    }
+  }
+}
+
 test "whatever loop a jump is given, its steps are in proportion to the real one" {
   shape = Cycle { lead_in: each(0, 1, 4), period: each(1, 2, 5) }
   known_loop = Cycle { lead_in: each(0, 3, 25, 1000), period: each(1, 10, 51, 1000) }
@@ -1050,6 +860,155 @@ test "whatever loop a jump is given, its steps are in proportion to the real one
     expect landed == walk(0, 10, n => next_in(shape, n))
     expect steps <= 22 * (shape.lead_in + shape.period)
   }
+}
+
+// ---- 6. Kinds of state ----
+
+// Checks all three calls on any type that can be copied, so this won't compile if they ask for
+// more. `number` gives the Int that a state stands for.
+fn expect_same_as_ints<T: Copy>(
+  start: T,
+  next: Successors,
+  target: u8,
+  step: pure fn(take T) -> T,
+  number: pure fn(T) -> State,
+) {
+  shape = find_by_remembering(number(start), n => next[n])
+  expect find(start, step, (a, b) => number(a) == number(b)) == shape
+
+  near = walk(number(start), target, n => next[n])
+  expect number(jump(start, target, step, (a, b) => number(a) == number(b))) == near
+  expect number(jump_big(start, Nat.from_u64(target), step, (a, b) => number(a) == number(b)))
+    == near
+
+  // Whole laps are added to a step that's in the loop.
+  in_loop = shape.lead_in + target
+  far = power(10, 30).mul(Nat.from_u64(u64(shape.period))).add(Nat.from_u64(u64(in_loop)))
+  landing = jump_big(start, far, step, (a, b) => number(a) == number(b))
+  expect number(landing) == walk(number(start), in_loop, n => next[n])
+
+  // The second loop is usually wrong, and the third is too long.
+  for known_loop in [shape, Cycle { lead_in: 1, period: 2 }, Cycle { lead_in: 999, period: 999 }] {
+    told = jump_big(start, far, step, (a, b) => number(a) == number(b), known_loop: known_loop)
+    expect number(told) == number(landing)
+  }
+}
+
+type Reader { table: [State], at: State }
+
+fn without_first(word: Str) -> Str { word[min(1, word.size)..] }
+fn length(word: Str) -> Int { word.size }
+
+fn same_bits(a: F64, b: F64) -> Bool { a.bits() == b.bits() }
+
+fn past_zeros(number: F64) -> F64 {
+  if same_bits(number, 0.0) { -0.0 } else { 1.0 }
+}
+
+test "a state can own memory" {
+  found = find(Text("abcabc"), word => "{word[1..]}{word[..1]}", equal)
+  expect found == Cycle { lead_in: 0, period: 3 }
+}
+
+test "a state can be a borrow" {
+  expect find("abc", word => word[min(1, word.size)..], equal) == Cycle { lead_in: 3, period: 1 }
+}
+
+test "states that own memory work as Ints do" (start: State, next: Successors, target: u8) {
+  expect_same_as_ints(
+    "x".repeat(start),
+    next,
+    target,
+    text => "x".repeat(next[text.size]),
+    text => text.size,
+  )
+}
+
+test "states that borrow memory work as Ints do" (start: State, next: Successors, target: u8) {
+  expect_same_as_ints(
+    Reader { table: next, at: start },
+    next,
+    target,
+    reader => Reader { ..reader, at: reader.table[reader.at] },
+    reader => reader.at,
+  )
+}
+
+test "a jump can return a borrow of its start" {
+  word = Text("abcde")
+  expect jump(word[..], 2, without_first, equal) == "cde"
+  expect jump(word[..], 1000, without_first, equal) == ""
+  expect jump_big(word[..], Nat.from_u64(2), without_first, equal) == "cde"
+  expect jump_big(word[..], power(10, 100), without_first, equal) == ""
+}
+
+test "a counter can read a state that's a borrow" {
+  word = Text("abcde")
+  expect find_with_counters(word[..], without_first, equal, [length]).gains == [0]
+
+  near = jump_with_counters(word[..], nat(2), without_first, equal, [length])
+  expect near.state == "cde" and near.decimals() == ["3"]
+
+  far = jump_with_counters(word[..], power(10, 100), without_first, equal, [length])
+  expect far.state == "" and far.decimals() == ["0"]
+}
+
+test "comparing a float's bits tells 0.0 from -0.0" {
+  expect find(0.0, past_zeros, same_bits) == Cycle { lead_in: 2, period: 1 }
+  expect jump(0.0, 2, past_zeros, same_bits) == 1.0
+}
+
+// ---- 7. Memory and copies ----
+
+const state_size = 100_000
+
+fn position(state: List<u8>) -> Int { state.be16(0) else panic("a state is longer than two bytes") }
+
+// Builds a new large state each time, with its position in the first two bytes.
+fn next_large(shape: Cycle, state: [u8]) -> List<u8> {
+  position = state.be16(0) else panic("a state is longer than two bytes")
+  var next = List.filled(state_size, u8(0))
+  [high, low] = u16(next_in(shape, position)).be_bytes()
+  (next[0], next[1]) = (high, low)
+  next
+}
+
+// The same step as `next_large`, but it changes the state that it's handed.
+fn next_in_place(shape: Cycle, take state: List<u8>) -> List<u8> {
+  position = state.be16(0) else panic("a state is longer than two bytes")
+  [high, low] = u16(next_in(shape, position)).be_bytes()
+  (state[0], state[1]) = (high, low)
+  state
+}
+
+// How many large states `work` allocates. Those are all copies if its step works in place.
+fn copies_made_by(work: fn() fails GaveUp) -> Int { sim.bytes_allocated(work) / state_size }
+
+test "a sequence of 500 large states needs room for only three besides the start" {
+  shape = Cycle { lead_in: 200, period: 300 }
+  start = List.filled(state_size, u8(0))
+  tasks.isolated(limits: tasks.Limits { memory: 4 * state_size - 1 }, () => {
+    expect find(start, state => next_large(shape, state), equal) == shape
+    near = jump(start, 1_000_000, state => next_large(shape, state), equal).be16(0)
+    far = jump_big(start, power(10, 100), state => next_large(shape, state), equal).be16(0)
+    expect near == 400 and far == 400
+  })
+}
+
+test "counters need no room for a fourth large state" {
+  shape = Cycle { lead_in: 200, period: 300 }
+  start = List.filled(state_size, u8(0))
+  tasks.isolated(limits: tasks.Limits { memory: 4 * state_size - 1 }, () => {
+    expect find_with_counters(start, state => next_large(shape, state), equal, [position]).gains
+      == [0]
+
+    // The first is reached before the loop is seen.
+    for target in [nat(400), nat(1_000_000), power(10, 100)] {
+      landing =
+        jump_with_counters(start, target, state => next_large(shape, state), equal, [position])
+      expect landing.decimals() == ["400"]
+    }
+  })
 }
 
 test "a jump with a known loop needs room for only five large states besides the start" {
@@ -1069,6 +1028,60 @@ test "a jump with a known loop needs room for only five large states besides the
     )
     expect near == 400 and landing.decimals() == ["400"]
   })
+}
+
+test "a step that works in place isn't given a new copy of the state for each call" {
+  shape = Cycle { lead_in: each(0, 1024, 2000), period: each(1, 300, 1025) }
+  start = List.filled(state_size, u8(0))
+
+  // Each of at most two passes copies the start twice, and the tortoise copies the hare each time
+  // that its wait doubles.
+  most_copies = 4 + Nat.from_u64(u64(shape.lead_in + shape.period)).bit_length()
+
+  expect copies_made_by(() => {
+    expect find(start, state => next_in_place(shape, state), equal) == shape
+  }) <= most_copies
+
+  // The first is reached before the loop is seen, unless that's very short.
+  for target in [1000, 10_000] {
+    expected = walk(0, target, n => next_in(shape, n))
+    expect copies_made_by(() => {
+      landing = jump(start, target, state => next_in_place(shape, state), equal)
+      expect landing.be16(0) == expected
+    }) <= most_copies
+  }
+
+  // That's a whole number of laps beyond step 10,000.
+  far = power(10, 100).mul(Nat.from_u64(u64(shape.period))).add(Nat.from_u64(10_000))
+  for target in [Nat.from_u64(10_000), far] {
+    expected = walk(0, 10_000, n => next_in(shape, n))
+    expect copies_made_by(() => {
+      landing = jump_big(start, target, state => next_in_place(shape, state), equal)
+      expect landing.be16(0) == expected
+    }) <= most_copies
+  }
+}
+
+test "counters cost no copy of the state" {
+  shape = Cycle { lead_in: each(0, 1024, 2000), period: each(1, 300, 1025) }
+  start = List.filled(state_size, u8(0))
+  counters: List<Counter<List<u8>>> = [position, position]
+
+  plain_find =
+    copies_made_by(() => { _ = find(start, state => next_in_place(shape, state), equal) })
+  expect plain_find == copies_made_by(() => {
+    _ = find_with_counters(start, state => next_in_place(shape, state), equal, counters)
+  })
+
+  for target in [nat(0), nat(1000), nat(10_000), power(10, 100)] {
+    plain_jump = copies_made_by(() => {
+      _ = jump_big(start, target, state => next_in_place(shape, state), equal)
+    })
+
+    expect plain_jump == copies_made_by(() => {
+      _ = jump_with_counters(start, target, state => next_in_place(shape, state), equal, counters)
+    })
+  }
 }
 
 test "a known loop costs no copy for each step, and its counters cost none at all" {
@@ -1094,7 +1107,60 @@ test "a known loop costs no copy for each step, and its counters cost none at al
   })
 }
 
-// This would run out of time if the work grew with the square of the digits.
+// ---- 8. Long loops and far targets ----
+
+// The proofs only count calls of `step` and `same`. These tests would run out of time if the work
+// between those grew with the square of a size.
+
+test "finding and jumping cope with a long lead-in and a long loop" {
+  shape = Cycle { lead_in: 1_000_000, period: 1_500_000 }
+  expect find(0, n => next_in(shape, n), equal) == shape
+  expect jump(0, 2_000_000 + 1_000_000_000 * shape.period, n => next_in(shape, n), equal)
+    == 2_000_000
+}
+
+test "counters cope with a long lead-in and a long loop" {
+  shape = Cycle { lead_in: 1_000_000, period: 1_000_000 }
+  expect find_with_counters(from_zero, tally => summed(shape, tally), same_number, [total])
+    == CycleWithGains { lead_in: 1_000_000, period: 1_000_000, gains: [1_499_999_500_000] }
+
+  target = nat(10.pow(18) + 5)
+  landing =
+    jump_with_counters(from_zero, target, tally => summed(shape, tally), same_number, [total])
+  expect landing.state.number == 1_000_005
+  expect landing.decimals() == ["1499999499999000005000010"]
+}
+
+test "a known loop can have a long lead-in and a long lap" {
+  shape = Cycle { lead_in: 1_000_000, period: 1_000_000 }
+  landing = jump_with_counters(
+    from_zero,
+    nat(10.pow(18) + 5),
+    tally => summed(shape, tally),
+    same_number,
+    [total],
+    max_steps: 2_000_000,
+    known_loop: shape,
+  )
+  expect landing.state.number == 1_000_005
+  expect landing.decimals() == ["1499999499999000005000010"]
+}
+
+test "a big jump copes with a long loop, and a step number of 64 million bits" {
+  shape = Cycle { lead_in: 500_000, period: (1 << 20) - 1 }
+
+  // Every power of 2^20 leaves 1 when it's divided by that period.
+  target = Nat.from_u64(1).shl(20 * 3_200_000)
+  expect jump_big(0, target, n => next_in(shape, n), equal) == 1 << 20
+}
+
+test "a jump with counters copes with a step number of 64 million bits" {
+  target = nat(1).shl(64_000_000).add(nat(3))
+  landing = jump_with_counters(new_dial, target, dial => dial.turned(), same_angle, [age])
+  is_exact = landing.readings == [target.to_integer()]
+  expect landing.state.angle == 270 and is_exact
+}
+
 test "a jump with a known loop copes with a step number of 64 million bits" {
   target = nat(1).shl(64_000_000).add(nat(3))
   known_loop = Cycle { lead_in: 0, period: 4 }
@@ -1103,6 +1169,10 @@ test "a jump with a known loop copes with a step number of 64 million bits" {
   is_exact = landing.readings == [target.to_integer()]
   expect landing.state.angle == 270 and is_exact
 }
+
+// ---- 9. Counters that break their rule ----
+
+fn squared_age(dial: Dial) -> Int { dial.age * dial.age }
 
 // A token that goes round squares 0 to 3, and remembers the highest so far.
 type Climber { square: Int, highest: Int }
@@ -1116,6 +1186,12 @@ fn climbed(token: Climber) -> Climber {
 
 fn same_square(a: Climber, b: Climber) -> Bool { a.square == b.square }
 fn highest(token: Climber) -> Int { token.highest }
+
+test "the README's counter that breaks the rule gets the wrong reading that it shows" {
+  landing =
+    jump_with_counters(new_dial, nat(1_000_003), dial => dial.turned(), same_angle, [squared_age])
+  expect landing.decimals() == ["10000009"]
+}
 
 test "a highest value that the test ignores gets the readings that the README warns of" {
   found = find(new_climber, climbed, same_square)
@@ -1139,56 +1215,4 @@ test "a highest value is read rightly if the test compares it too" {
   landing =
     jump_with_counters(new_climber, nat(1000), climbed, equal, [highest], known_loop: known_loop)
   expect landing.state.square == 0 and landing.decimals() == ["3"]
-}
-
-fn collatz(number: Int) -> Int {
-  if number % 2 == 0 { number / 2 } else { 3 * number + 1 }
-}
-
-test "Collatz's sequence from 27 has a long lead-in and a short loop" {
-  found = find(27, collatz, equal)
-  expect found == Cycle { lead_in: 109, period: 3 }
-  expect jump(27, 77, collatz, equal) == 9232
-  expect jump_big(27, power(10, 100), collatz, equal, max_steps: 112, known_loop: found) == 4
-}
-
-test "finding the loop of the doubled numbers takes 75 steps" {
-  expect find(1, double, equal, max_steps: 74) fails GaveUp { max_steps: 74 }
-  expect find(1, double, equal, max_steps: 75) == Cycle { lead_in: 2, period: 20 }
-}
-
-test "a loop that was found from one start also serves from a later one" {
-  expect find(4, double, equal) == Cycle { lead_in: 0, period: 20 }
-  expect jump(4, 1_000_000_000_007, double, equal, 22, doubling_loop) == 12
-  expect jump(4, 1_000_000_000_007, double, equal, 21, doubling_loop) fails GaveUp { max_steps: 21 }
-}
-
-test "a jump over the doubled numbers takes 87 steps if its known loop leaves out the lead-in" {
-  known_loop = Cycle { lead_in: 0, period: 20 }
-  expect jump(1, 1_000_000_000_007, double, equal, 86, known_loop) fails GaveUp { max_steps: 86 }
-  expect jump(1, 1_000_000_000_007, double, equal, 87, known_loop) == 28
-}
-
-test "a loop that was found with counters serves a jump with them, or with none" {
-  found = find_with_counters(from_one, doubled, same_number, [total])
-  known_loop = Cycle { lead_in: found.lead_in, period: found.period }
-  target = power(10, 100)
-
-  landing = jump_with_counters(from_one, target, doubled, same_number, [total], 22, known_loop)
-  expect landing.state.number == 76
-  expect landing.readings == [power(10, 101).to_integer().mul_int(5).sub_int(125)]
-
-  uncounted = jump_with_counters(from_one, target, doubled, same_number, [], 22, known_loop)
-  expect uncounted.state.number == 76 and uncounted.readings.is_empty()
-}
-
-fn same_bits(a: F64, b: F64) -> Bool { a.bits() == b.bits() }
-
-fn past_zeros(number: F64) -> F64 {
-  if same_bits(number, 0.0) { -0.0 } else { 1.0 }
-}
-
-test "comparing a float's bits tells 0.0 from -0.0" {
-  expect find(0.0, past_zeros, same_bits) == Cycle { lead_in: 2, period: 1 }
-  expect jump(0.0, 2, past_zeros, same_bits) == 1.0
 }
