@@ -84,19 +84,25 @@ fn total(tally: Tally) -> Int { tally.total }
 // Adds the number to the total, and moves on to the next number.
 fn Tally.then(self, next: Int) -> Tally { Tally { number: next, total: @total + @number } }
 
-fn summed(shape: Cycle, tally: Tally) -> Tally { tally.then(next_in(shape, tally.number)) }
-fn doubled(tally: Tally) -> Tally { tally.then(tally.number * 2 % 100) }
+// These step a Tally as `next_in` and `double` step an Int.
+fn tally_in(shape: Cycle, tally: Tally) -> Tally { tally.then(next_in(shape, tally.number)) }
+fn tally_doubled(tally: Tally) -> Tally { tally.then(double(tally.number)) }
 
 const from_zero = Tally { number: 0, total: 0 }
 const from_one = Tally { number: 1, total: 0 }
 
-// The number is the token's square, and the total is its balance.
-const new_token = Tally { number: 0, total: 100 }
+// A token on a board, which is paid or charged as it leaves each square.
+type Token { square: Int, balance: Int }
 
-fn moved(token: Tally) -> Tally {
-  (square, change) = [(1, 50), (2, -7), (3, 5), (4, -9), (2, 1)][token.number]
-  Tally { number: square, total: token.total + change }
+fn moved(token: Token) -> Token {
+  (square, change) = [(1, 50), (2, -7), (3, 5), (4, -9), (2, 1)][token.square]
+  Token { square, balance: token.balance + change }
 }
+
+fn same_square(a: Token, b: Token) -> Bool { a.square == b.square }
+fn balance(token: Token) -> Int { token.balance }
+
+const new_token = Token { square: 0, balance: 100 }
 
 // Any number of scores, each of which gains what it likes at each of the 32 states.
 type Score { start: i32, gains: [i32; 32] }
@@ -127,8 +133,7 @@ fn counters_for(scores: [Score]) -> List<Counter<Game>> {
 // ---- 1. Finding a loop ----
 
 expect find(7, n => n, equal) == Cycle { lead_in: 0, period: 1 }
-
-expect find(1, n => n * 2 % 100, equal) == Cycle { lead_in: 2, period: 20 }
+expect find(1, double, equal) == Cycle { lead_in: 2, period: 20 }
 
 test "every small lead-in and period is found" {
   for lead_in in 0..=70 {
@@ -191,7 +196,7 @@ test "a big jump to a near step lands where stepping does" (
   next: Successors,
   target: u8,
 ) {
-  landing = jump_big(start, Nat.from_u64(target), n => next[n], equal)
+  landing = jump_big(start, nat(target), n => next[n], equal)
   expect landing == walk(start, target, n => next[n])
 }
 
@@ -247,14 +252,21 @@ fn is_shift(a: Cells, b: Cells) -> Bool {
   Set.of(a.map(((x, y)) => (x + dx, y + dy))) == b
 }
 
-// The number is 1 when the switch is on.
-fn flipped(switch: Tally) -> Tally {
-  Tally { number: 1 - switch.number, total: switch.total + (1 << 40) }
+// A switch that wears by 2^40 each time that it's flipped.
+type Switch { is_on: Bool, wear: Int }
+
+fn flipped(switch: Switch) -> Switch {
+  Switch { is_on: not switch.is_on, wear: switch.wear + (1 << 40) }
 }
 
-fn extreme(switch: Tally) -> Int {
-  if switch.number == 0 { Int.min_value() } else { Int.max_value() }
+fn same_setting(a: Switch, b: Switch) -> Bool { a.is_on == b.is_on }
+fn wear(switch: Switch) -> Int { switch.wear }
+
+fn extreme(switch: Switch) -> Int {
+  if switch.is_on { Int.max_value() } else { Int.min_value() }
 }
+
+const new_switch = Switch { is_on: false, wear: 0 }
 
 fn scaled_age(dial: Dial, scale: Int) -> Int { scale * dial.age }
 
@@ -264,12 +276,12 @@ test "a dial that counts its turns gains four in a lap" {
 }
 
 test "what's gained in the lead-in is no part of a lap's gain" {
-  expect find_with_counters(from_one, doubled, same_number, [total])
+  expect find_with_counters(from_one, tally_doubled, same_number, [total])
     == CycleWithGains { lead_in: 2, period: 20, gains: [1000] }
 }
 
 test "a gain can be negative" {
-  expect find_with_counters(new_token, moved, same_number, [total])
+  expect find_with_counters(new_token, moved, same_square, [balance])
     == CycleWithGains { lead_in: 2, period: 3, gains: [-3] }
 }
 
@@ -279,7 +291,7 @@ test "a glider gains one cell each way in a lap, and doesn't grow" {
 }
 
 test "a step can take a counter from the smallest Int to the largest" {
-  expect find_with_counters(from_zero, flipped, same_number, [extreme, total])
+  expect find_with_counters(new_switch, flipped, same_setting, [extreme, wear])
     == CycleWithGains { lead_in: 0, period: 2, gains: [0, 1 << 41] }
 }
 
@@ -305,7 +317,7 @@ test "every lap from the lead-in on changes each counter by its gain" (
 }
 
 test "a call needn't have any counters" {
-  expect find_with_counters(from_one, doubled, same_number, [])
+  expect find_with_counters(from_one, tally_doubled, same_number, [])
     == CycleWithGains { lead_in: 2, period: 20, gains: [] }
 }
 
@@ -316,27 +328,27 @@ test "a jump brings a dial's count up to date, though not the one inside the sta
 }
 
 test "a jump adds up the lead-in, the whole laps and the steps that are left" {
-  near = jump_with_counters(from_one, nat(1_000_000_000_007), doubled, same_number, [total])
+  near = jump_with_counters(from_one, nat(1_000_000_000_007), tally_doubled, same_number, [total])
   expect near.state.number == 28 and near.decimals() == ["50000000000127"]
 
-  far = jump_with_counters(from_one, power(10, 30), doubled, same_number, [total])
+  far = jump_with_counters(from_one, power(10, 30), tally_doubled, same_number, [total])
   expect far.state.number == 76
   expect far.readings == [power(10, 31).to_integer().mul_int(5).sub_int(125)]
 }
 
 test "a jump to step 0 gives the start's own readings, and takes no step" {
-  landing = jump_with_counters(new_token, nat(0), moved, same_number, [total], max_steps: 0)
+  landing = jump_with_counters(new_token, nat(0), moved, same_square, [balance], max_steps: 0)
   expect landing.state == new_token and landing.decimals() == ["100"]
 }
 
 test "a reading can fall below 0" {
-  for (target, balance) in [(1, 150), (2, 143), (5, 140), (1000, -857)] {
-    landing = jump_with_counters(new_token, nat(target), moved, same_number, [total])
-    expect landing.readings == [Integer.from_int(balance)]
+  for (target, reading) in [(1, 150), (2, 143), (5, 140), (1000, -857)] {
+    landing = jump_with_counters(new_token, nat(target), moved, same_square, [balance])
+    expect landing.readings == [Integer.from_int(reading)]
   }
 
-  far = jump_with_counters(new_token, power(10, 30), moved, same_number, [total])
-  expect far.state.number == 4
+  far = jump_with_counters(new_token, power(10, 30), moved, same_square, [balance])
+  expect far.state.square == 4
   expect far.readings == [Integer.from_int(143).sub(power(10, 30).to_integer())]
 }
 
@@ -347,11 +359,11 @@ test "a jump follows a glider across a board with no edges" {
 }
 
 test "readings are exact on both sides of the largest Int" {
-  on = jump_with_counters(from_zero, nat(Int.max_value()), flipped, same_number, [extreme, total])
+  on = jump_with_counters(new_switch, nat(Int.max_value()), flipped, same_setting, [extreme, wear])
   expect on.readings
     == [Integer.from_int(Int.max_value()), Integer.from_i128((i128(1) << 103) - (1 << 40))]
 
-  off = jump_with_counters(from_zero, power(2, 63), flipped, same_number, [extreme, total])
+  off = jump_with_counters(new_switch, power(2, 63), flipped, same_setting, [extreme, wear])
   expect off.readings == [Integer.from_int(Int.min_value()), Integer.from_i128(i128(1) << 103)]
 }
 
@@ -391,12 +403,12 @@ test "every short jump reads what stepping does" {
         landing = jump_with_counters(
           from_zero,
           nat(target),
-          tally => summed(shape, tally),
+          tally => tally_in(shape, tally),
           same_number,
           [total],
         )
         expect landing.readings == [Integer.from_int(walked.total)]
-        walked = summed(shape, walked)
+        walked = tally_in(shape, walked)
       }
     }
   }
@@ -486,26 +498,28 @@ test "a known loop doesn't make a sequence loop" {
 
 test "a jump with a known loop brings a balance up to date" {
   known_loop = Cycle { lead_in: 2, period: 3 }
-  for (target, square, balance) in [(1, 1, 150), (1000, 4, -857), (1001, 2, -856)] {
-    landing = jump_with_counters(new_token, nat(target), moved, same_number, [total], 5, known_loop)
-    expect landing.state.number == square and landing.readings == [Integer.from_int(balance)]
+  for (target, square, reading) in [(1, 1, 150), (1000, 4, -857), (1001, 2, -856)] {
+    landing =
+      jump_with_counters(new_token, nat(target), moved, same_square, [balance], 5, known_loop)
+    expect landing.state.square == square and landing.readings == [Integer.from_int(reading)]
   }
 
-  far = jump_with_counters(new_token, power(10, 30), moved, same_number, [total], 5, known_loop)
-  expect far.state.number == 4
+  far = jump_with_counters(new_token, power(10, 30), moved, same_square, [balance], 5, known_loop)
+  expect far.state.square == 4
   expect far.readings == [Integer.from_int(143).sub(power(10, 30).to_integer())]
 }
 
 test "a loop that was found with counters serves a jump with them, or with none" {
-  found = find_with_counters(from_one, doubled, same_number, [total])
+  found = find_with_counters(from_one, tally_doubled, same_number, [total])
   known_loop = Cycle { lead_in: found.lead_in, period: found.period }
   target = power(10, 100)
 
-  landing = jump_with_counters(from_one, target, doubled, same_number, [total], 22, known_loop)
+  landing =
+    jump_with_counters(from_one, target, tally_doubled, same_number, [total], 22, known_loop)
   expect landing.state.number == 76
   expect landing.readings == [power(10, 101).to_integer().mul_int(5).sub_int(125)]
 
-  uncounted = jump_with_counters(from_one, target, doubled, same_number, [], 22, known_loop)
+  uncounted = jump_with_counters(from_one, target, tally_doubled, same_number, [], 22, known_loop)
   expect uncounted.state.number == 76 and uncounted.readings.is_empty()
 }
 
@@ -539,12 +553,12 @@ test "no known loop, right or wrong, changes a reading" {
   target = each(nat(13), nat(1000), power(10, 30))
   for shape in small_loops(4) {
     searched =
-      jump_with_counters(from_zero, target, tally => summed(shape, tally), same_number, [total])
+      jump_with_counters(from_zero, target, tally => tally_in(shape, tally), same_number, [total])
     for known_loop in small_loops(12) {
       landing = jump_with_counters(
         from_zero,
         target,
-        tally => summed(shape, tally),
+        tally => tally_in(shape, tally),
         same_number,
         [total],
         known_loop: known_loop,
@@ -575,9 +589,15 @@ test "a known loop that's far too long doesn't slow a jump down" {
     each((2, 10.pow(18)), (10.pow(18), 20), (0, huge), (huge - 1, 1), (huge, huge), (1, huge / 3))
   known_loop = Cycle { lead_in, period }
   for target in [nat(1_000_000_000_007), nat(huge), power(10, 30)] {
-    searched = jump_with_counters(from_one, target, doubled, same_number, [total])
-    landing =
-      jump_with_counters(from_one, target, doubled, same_number, [total], known_loop: known_loop)
+    searched = jump_with_counters(from_one, target, tally_doubled, same_number, [total])
+    landing = jump_with_counters(
+      from_one,
+      target,
+      tally_doubled,
+      same_number,
+      [total],
+      known_loop: known_loop,
+    )
     expect landing.state.number == searched.state.number and landing.readings == searched.readings
     expect jump_big(1, target, double, equal, known_loop: known_loop) == searched.state.number
   }
@@ -598,7 +618,9 @@ Shaped is Counted {
 
 with Counted = Shaped {}
 
-fn counted(shape: Cycle, tally: Tally) -> Tally { tally.then(Counted.next(shape, tally.number)) }
+fn tally_counted(shape: Cycle, tally: Tally) -> Tally {
+  tally.then(Counted.next(shape, tally.number))
+}
 
 // Checks that `answer` succeeds under just those limits that cover the steps it needs, and that it
 // keeps to every limit. Returns the steps that it needs.
@@ -654,7 +676,7 @@ test "a big jump keeps to its limit, and gives up only when it has to" {
   offset = each(0, 1, 8)
 
   // Each of those periods divides both 10^30 and 10.
-  target = power(10, 30).add(Nat.from_u64(u64(offset)))
+  target = power(10, 30).add(nat(offset))
   expected = walk(0, 10 + offset, n => next_in(shape, n))
   needed = try_every_limit(expected, limit => {
     jump_big(0, target, n => Counted.next(shape, n), equal, limit)
@@ -697,10 +719,15 @@ test "a jump with counters doesn't need a loop, but then it needs every step" {
 test "counters change neither the loop that's found, nor the steps that it takes" {
   shape = Cycle { lead_in: each(0, 1, 4, 7), period: each(1, 2, 5, 9) }
   for limit in 0..=4 * (shape.lead_in + shape.period) {
-    plain = outcome(() => find(from_zero, tally => counted(shape, tally), same_number, limit))
+    plain = outcome(() => find(from_zero, tally => tally_counted(shape, tally), same_number, limit))
     expect plain == outcome(() => {
-      found =
-        find_with_counters(from_zero, tally => counted(shape, tally), same_number, [total], limit)
+      found = find_with_counters(
+        from_zero,
+        tally => tally_counted(shape, tally),
+        same_number,
+        [total],
+        limit,
+      )
       Cycle { lead_in: found.lead_in, period: found.period }
     })
   }
@@ -708,12 +735,12 @@ test "counters change neither the loop that's found, nor the steps that it takes
 
 test "finding the loop of the doubled numbers gives up at the same limits with a counter" {
   limit = each(0..=100)
-  if outcome(() => find(from_one, doubled, same_number, limit)).0 is none {
-    expect find_with_counters(from_one, doubled, same_number, [total], limit) fails GaveUp {
+  if outcome(() => find(from_one, tally_doubled, same_number, limit)).0 is none {
+    expect find_with_counters(from_one, tally_doubled, same_number, [total], limit) fails GaveUp {
       max_steps: limit,
     }
   } else {
-    expect find_with_counters(from_one, doubled, same_number, [total], limit).gains == [1000]
+    expect find_with_counters(from_one, tally_doubled, same_number, [total], limit).gains == [1000]
   }
 }
 
@@ -724,13 +751,13 @@ test "counters change neither the state that a jump gives, nor the steps that it
   for target in near + [power(2, 63), power(10, 30)] {
     for limit in 0..=4 * (shape.lead_in + shape.period) {
       plain = outcome(
-        () => jump_big(from_zero, target, tally => counted(shape, tally), same_number, limit)
+        () => jump_big(from_zero, target, tally => tally_counted(shape, tally), same_number, limit)
       )
       expect plain == outcome(() => {
         jump_with_counters(
           from_zero,
           target,
-          tally => counted(shape, tally),
+          tally => tally_counted(shape, tally),
           same_number,
           [total],
           limit,
@@ -743,18 +770,18 @@ test "counters change neither the state that a jump gives, nor the steps that it
 test "a jump over the doubled numbers gives up at the same limits with a counter" {
   limit = each(0..=100)
   for target in [nat(0), nat(1), nat(21), nat(22), nat(60), power(10, 30)] {
-    if outcome(() => jump_big(from_one, target, doubled, same_number, limit)).0 is none {
+    if outcome(() => jump_big(from_one, target, tally_doubled, same_number, limit)).0 is none {
       expect jump_with_counters(
         from_one,
         target,
-        doubled,
+        tally_doubled,
         same_number,
         [total],
         limit,
       ) fails GaveUp { max_steps: limit }
     } else {
-      expect jump_with_counters(from_one, target, doubled, same_number, [total], limit)
-        == jump_with_counters(from_one, target, doubled, same_number, [total])
+      expect jump_with_counters(from_one, target, tally_doubled, same_number, [total], limit)
+        == jump_with_counters(from_one, target, tally_doubled, same_number, [total])
     }
   }
 }
@@ -801,14 +828,21 @@ test "with a known loop too, counters change neither the state nor the steps tha
   for target in near + [power(2, 63), power(10, 30)] {
     for limit in 0..=40 {
       plain = outcome(() => {
-        jump_big(from_zero, target, tally => counted(shape, tally), same_number, limit, known_loop)
+        jump_big(
+          from_zero,
+          target,
+          tally => tally_counted(shape, tally),
+          same_number,
+          limit,
+          known_loop,
+        )
       })
 
       expect plain == outcome(() => {
         jump_with_counters(
           from_zero,
           target,
-          tally => counted(shape, tally),
+          tally => tally_counted(shape, tally),
           same_number,
           [total],
           limit,
@@ -864,28 +898,32 @@ test "whatever loop a jump is given, its steps are in proportion to the real one
 
 // ---- 6. Kinds of state ----
 
-// Checks all three calls on any type that can be copied, so this won't compile if they ask for
+// Checks all five calls on any type that can be copied, so this won't compile if they ask for
 // more. `number` gives the Int that a state stands for.
 fn expect_same_as_ints<T: Copy>(
   start: T,
   next: Successors,
   target: u8,
   step: pure fn(take T) -> T,
-  number: pure fn(T) -> State,
+  take number: Counter<T>,
 ) {
   shape = find_by_remembering(number(start), n => next[n])
   expect find(start, step, (a, b) => number(a) == number(b)) == shape
+  expect find_with_counters(start, step, (a, b) => number(a) == number(b), [number])
+    == CycleWithGains { lead_in: shape.lead_in, period: shape.period, gains: [0] }
 
   near = walk(number(start), target, n => next[n])
   expect number(jump(start, target, step, (a, b) => number(a) == number(b))) == near
-  expect number(jump_big(start, Nat.from_u64(target), step, (a, b) => number(a) == number(b)))
-    == near
+  expect number(jump_big(start, nat(target), step, (a, b) => number(a) == number(b))) == near
 
   // Whole laps are added to a step that's in the loop.
   in_loop = shape.lead_in + target
-  far = power(10, 30).mul(Nat.from_u64(u64(shape.period))).add(Nat.from_u64(u64(in_loop)))
+  far = power(10, 30).mul(nat(shape.period)).add(nat(in_loop))
   landing = jump_big(start, far, step, (a, b) => number(a) == number(b))
   expect number(landing) == walk(number(start), in_loop, n => next[n])
+
+  counted = jump_with_counters(start, far, step, (a, b) => number(a) == number(b), [number])
+  expect number(counted.state) == number(landing) and counted.decimals() == ["{number(landing)}"]
 
   // The second loop is usually wrong, and the third is too long.
   for known_loop in [shape, Cycle { lead_in: 1, period: 2 }, Cycle { lead_in: 999, period: 999 }] {
@@ -894,10 +932,14 @@ fn expect_same_as_ints<T: Copy>(
   }
 }
 
+fn text_size(text: Text) -> Int { text.size }
+
 type Reader { table: [State], at: State }
 
+fn reader_at(reader: Reader) -> Int { reader.at }
+
 fn without_first(word: Str) -> Str { word[min(1, word.size)..] }
-fn length(word: Str) -> Int { word.size }
+fn word_size(word: Str) -> Int { word.size }
 
 fn same_bits(a: F64, b: F64) -> Bool { a.bits() == b.bits() }
 
@@ -920,7 +962,7 @@ test "states that own memory work as Ints do" (start: State, next: Successors, t
     next,
     target,
     text => "x".repeat(next[text.size]),
-    text => text.size,
+    text_size,
   )
 }
 
@@ -930,7 +972,7 @@ test "states that borrow memory work as Ints do" (start: State, next: Successors
     next,
     target,
     reader => Reader { ..reader, at: reader.table[reader.at] },
-    reader => reader.at,
+    reader_at,
   )
 }
 
@@ -938,18 +980,18 @@ test "a jump can return a borrow of its start" {
   word = Text("abcde")
   expect jump(word[..], 2, without_first, equal) == "cde"
   expect jump(word[..], 1000, without_first, equal) == ""
-  expect jump_big(word[..], Nat.from_u64(2), without_first, equal) == "cde"
+  expect jump_big(word[..], nat(2), without_first, equal) == "cde"
   expect jump_big(word[..], power(10, 100), without_first, equal) == ""
 }
 
 test "a counter can read a state that's a borrow" {
   word = Text("abcde")
-  expect find_with_counters(word[..], without_first, equal, [length]).gains == [0]
+  expect find_with_counters(word[..], without_first, equal, [word_size]).gains == [0]
 
-  near = jump_with_counters(word[..], nat(2), without_first, equal, [length])
+  near = jump_with_counters(word[..], nat(2), without_first, equal, [word_size])
   expect near.state == "cde" and near.decimals() == ["3"]
 
-  far = jump_with_counters(word[..], power(10, 100), without_first, equal, [length])
+  far = jump_with_counters(word[..], power(10, 100), without_first, equal, [word_size])
   expect far.state == "" and far.decimals() == ["0"]
 }
 
@@ -962,23 +1004,24 @@ test "comparing a float's bits tells 0.0 from -0.0" {
 
 const state_size = 100_000
 
+// A large state has its position in its first two bytes.
 fn position(state: List<u8>) -> Int { state.be16(0) else panic("a state is longer than two bytes") }
 
-// Builds a new large state each time, with its position in the first two bytes.
-fn next_large(shape: Cycle, state: [u8]) -> List<u8> {
-  position = state.be16(0) else panic("a state is longer than two bytes")
-  var next = List.filled(state_size, u8(0))
-  [high, low] = u16(next_in(shape, position)).be_bytes()
-  (next[0], next[1]) = (high, low)
-  next
+fn with_position(take state: List<u8>, at: Int) -> List<u8> {
+  [high, low] = u16(at).be_bytes()
+  (state[0], state[1]) = (high, low)
+  state
+}
+
+// Builds a new large state each time.
+fn next_large(shape: Cycle, state: List<u8>) -> List<u8> {
+  with_position(List.filled(state_size, u8(0)), next_in(shape, position(state)))
 }
 
 // The same step as `next_large`, but it changes the state that it's handed.
 fn next_in_place(shape: Cycle, take state: List<u8>) -> List<u8> {
-  position = state.be16(0) else panic("a state is longer than two bytes")
-  [high, low] = u16(next_in(shape, position)).be_bytes()
-  (state[0], state[1]) = (high, low)
-  state
+  at = next_in(shape, position(state))
+  with_position(state, at)
 }
 
 // How many large states `work` allocates. Those are all copies if its step works in place.
@@ -989,8 +1032,8 @@ test "a sequence of 500 large states needs room for only three besides the start
   start = List.filled(state_size, u8(0))
   tasks.isolated(limits: tasks.Limits { memory: 4 * state_size - 1 }, () => {
     expect find(start, state => next_large(shape, state), equal) == shape
-    near = jump(start, 1_000_000, state => next_large(shape, state), equal).be16(0)
-    far = jump_big(start, power(10, 100), state => next_large(shape, state), equal).be16(0)
+    near = position(jump(start, 1_000_000, state => next_large(shape, state), equal))
+    far = position(jump_big(start, power(10, 100), state => next_large(shape, state), equal))
     expect near == 400 and far == 400
   })
 }
@@ -1016,8 +1059,9 @@ test "a jump with a known loop needs room for only five large states besides the
   known_loop = each(shape, Cycle { lead_in: 100, period: 250 }, Cycle { lead_in: 0, period: 9000 })
   start = List.filled(state_size, u8(0))
   tasks.isolated(limits: tasks.Limits { memory: 6 * state_size - 1 }, () => {
-    near = jump(start, 1_000_000, state => next_large(shape, state), equal, known_loop: known_loop)
-      .be16(0)
+    near = position(
+      jump(start, 1_000_000, state => next_large(shape, state), equal, known_loop: known_loop)
+    )
     landing = jump_with_counters(
       start,
       power(10, 100),
@@ -1036,7 +1080,7 @@ test "a step that works in place isn't given a new copy of the state for each ca
 
   // Each of at most two passes copies the start twice, and the tortoise copies the hare each time
   // that its wait doubles.
-  most_copies = 4 + Nat.from_u64(u64(shape.lead_in + shape.period)).bit_length()
+  most_copies = 4 + nat(shape.lead_in + shape.period).bit_length()
 
   expect copies_made_by(() => {
     expect find(start, state => next_in_place(shape, state), equal) == shape
@@ -1047,17 +1091,17 @@ test "a step that works in place isn't given a new copy of the state for each ca
     expected = walk(0, target, n => next_in(shape, n))
     expect copies_made_by(() => {
       landing = jump(start, target, state => next_in_place(shape, state), equal)
-      expect landing.be16(0) == expected
+      expect position(landing) == expected
     }) <= most_copies
   }
 
   // That's a whole number of laps beyond step 10,000.
-  far = power(10, 100).mul(Nat.from_u64(u64(shape.period))).add(Nat.from_u64(10_000))
-  for target in [Nat.from_u64(10_000), far] {
+  far = power(10, 100).mul(nat(shape.period)).add(nat(10_000))
+  for target in [nat(10_000), far] {
     expected = walk(0, 10_000, n => next_in(shape, n))
     expect copies_made_by(() => {
       landing = jump_big(start, target, state => next_in_place(shape, state), equal)
-      expect landing.be16(0) == expected
+      expect position(landing) == expected
     }) <= most_copies
   }
 }
@@ -1121,12 +1165,12 @@ test "finding and jumping cope with a long lead-in and a long loop" {
 
 test "counters cope with a long lead-in and a long loop" {
   shape = Cycle { lead_in: 1_000_000, period: 1_000_000 }
-  expect find_with_counters(from_zero, tally => summed(shape, tally), same_number, [total])
+  expect find_with_counters(from_zero, tally => tally_in(shape, tally), same_number, [total])
     == CycleWithGains { lead_in: 1_000_000, period: 1_000_000, gains: [1_499_999_500_000] }
 
   target = nat(10.pow(18) + 5)
   landing =
-    jump_with_counters(from_zero, target, tally => summed(shape, tally), same_number, [total])
+    jump_with_counters(from_zero, target, tally => tally_in(shape, tally), same_number, [total])
   expect landing.state.number == 1_000_005
   expect landing.decimals() == ["1499999499999000005000010"]
 }
@@ -1136,7 +1180,7 @@ test "a known loop can have a long lead-in and a long lap" {
   landing = jump_with_counters(
     from_zero,
     nat(10.pow(18) + 5),
-    tally => summed(shape, tally),
+    tally => tally_in(shape, tally),
     same_number,
     [total],
     max_steps: 2_000_000,
@@ -1150,7 +1194,7 @@ test "a big jump copes with a long loop, and a step number of 64 million bits" {
   shape = Cycle { lead_in: 500_000, period: (1 << 20) - 1 }
 
   // Every power of 2^20 leaves 1 when it's divided by that period.
-  target = Nat.from_u64(1).shl(20 * 3_200_000)
+  target = nat(1).shl(20 * 3_200_000)
   expect jump_big(0, target, n => next_in(shape, n), equal) == 1 << 20
 }
 
@@ -1174,18 +1218,18 @@ test "a jump with a known loop copes with a step number of 64 million bits" {
 
 fn squared_age(dial: Dial) -> Int { dial.age * dial.age }
 
-// A token that goes round squares 0 to 3, and remembers the highest so far.
-type Climber { square: Int, highest: Int }
+// README.md's token, which goes round squares of heights 0 to 3, and remembers the highest so far.
+type Climber { height: Int, highest: Int }
 
-const new_climber = Climber { square: 0, highest: 0 }
+const new_climber = Climber { height: 0, highest: 0 }
 
-fn climbed(token: Climber) -> Climber {
-  square = (token.square + 1) % 4
-  Climber { square, highest: max(token.highest, square) }
+fn climbed(climber: Climber) -> Climber {
+  height = (climber.height + 1) % 4
+  Climber { height, highest: max(climber.highest, height) }
 }
 
-fn same_square(a: Climber, b: Climber) -> Bool { a.square == b.square }
-fn highest(token: Climber) -> Int { token.highest }
+fn same_height(a: Climber, b: Climber) -> Bool { a.height == b.height }
+fn highest(climber: Climber) -> Int { climber.highest }
 
 test "the README's counter that breaks the rule gets the wrong reading that it shows" {
   landing =
@@ -1194,13 +1238,13 @@ test "the README's counter that breaks the rule gets the wrong reading that it s
 }
 
 test "a highest value that the test ignores gets the readings that the README warns of" {
-  found = find(new_climber, climbed, same_square)
+  found = find(new_climber, climbed, same_height)
   (known_loop, reading) = each((none, "3"), (some(found), "750"))
   landing = jump_with_counters(
     new_climber,
     nat(1000),
     climbed,
-    same_square,
+    same_height,
     [highest],
     known_loop: known_loop,
   )
@@ -1214,5 +1258,5 @@ test "a highest value is read rightly if the test compares it too" {
   known_loop = each(none, some(Cycle { lead_in: 3, period: 4 }))
   landing =
     jump_with_counters(new_climber, nat(1000), climbed, equal, [highest], known_loop: known_loop)
-  expect landing.state.square == 0 and landing.decimals() == ["3"]
+  expect landing.state.height == 0 and landing.decimals() == ["3"]
 }
