@@ -1,5 +1,6 @@
 // A Game of Life in one array of README.md's largest size, with a step that fills in a new array.
 import cycle { Cycle }
+import ./helpers { check, equal }
 
 const side = 1000
 
@@ -32,9 +33,6 @@ fn live_cells(grid: Grid) -> List<Int> {
 
   live
 }
-
-fn check(is_right: Bool) { require is_right }
-fn equal(a: Grid, b: Grid) -> Bool { a == b }
 
 // A lone cell, which dies at once, and a row of three, which turns upright and back.
 fn main() {

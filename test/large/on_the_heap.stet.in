@@ -1,9 +1,8 @@
 // README.md says to keep a larger state in a List or a Box. Each of these is twice the whole stack.
-import big { Nat }
-import cycle { Counter, Cycle }
+import cycle { Counter }
+import ./helpers { check, double, equal, power_of_ten, real_loop }
 
 const size = 16_000_000
-const real_loop = Cycle { lead_in: 2, period: 20 }
 
 fn check_every_call<T: Copy + Equal>(
   start: T,
@@ -13,7 +12,7 @@ fn check_every_call<T: Copy + Equal>(
   check(cycle.find(start, step, equal) == real_loop)
   check(cycle.find_with_counters(start, step, equal, [number]).gains == [0])
 
-  googol = Nat.from_u64(10).pow(100)
+  googol = power_of_ten(100)
   for known_loop in [none, some(real_loop)] {
     check(number(cycle.jump(start, 1_000_000_000_007, step, equal, known_loop: known_loop)) == 28)
     check(number(cycle.jump_big(start, googol, step, equal, known_loop: known_loop)) == 76)
@@ -23,11 +22,8 @@ fn check_every_call<T: Copy + Equal>(
   }
 }
 
-fn check(is_right: Bool) { require is_right }
-fn equal<T: Equal>(a: T, b: T) -> Bool { a == b }
-
 fn next_list(take cells: List<Int>) -> List<Int> {
-  cells[0] = cells[0] * 2 % 100
+  cells[0] = double(cells[0])
   cells
 }
 
@@ -36,7 +32,7 @@ fn first_in_list(cells: List<Int>) -> Int { cells[0] }
 type Boxed = Box<[Int; size]>
 
 fn next_box(take cells: Boxed) -> Boxed {
-  cells[0] = cells[0] * 2 % 100
+  cells[0] = double(cells[0])
   cells
 }
 
