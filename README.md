@@ -1,12 +1,19 @@
 # cycle
-Finds the lead-in and period of a repeatedly applied pure function while holding only a few states, and jumps ahead to any distant step. It uses Brent's variant of the tortoise-and-hare method.
+This package finds where a sequence starts to repeat, and jumps ahead to any step of it, however distant. You could use it to measure a small random number generator, or to fast-forward a cellular automaton. It holds only a few states at once, by using Brent's variant of the tortoise-and-hare method.
 
-Add it to a program with `stet add PATH/TO/THIS/FOLDER me/cycle`.
+You give it a starting state, a function that steps from one state to the next, and a test of whether two states are the same. If there are finitely many states, the sequence has to fall into a loop, which two numbers describe:
+
+- The **lead-in** is the number of steps before the loop begins.
+- The **period** is the number of steps in one **lap** of the loop.
+
+For example, start at 1, and keep doubling modulo 100. That gives 1, 2, 4, 8, 16, 32, 64, 28, and so on to 76, 52, and then 4 again. The 1 and the 2 never come back, so the lead-in is 2. It takes 20 steps to get from 4 back to 4, so the period is 20.
+
+## Getting started
+In your project's folder, add the package with `stet add PATH/TO/THIS/FOLDER me/cycle`. Save this program there as doubling.stet, and run it with `stet run doubling.stet`. It prints what its comments say.
 
     import big { Nat }
     import me/cycle
 
-    // From 1, this gives 1, 2, 4, 8, 16, 32, 64, 28, ... 76, 52, and then 4 again.
     fn double(n: Int) -> Int { n * 2 % 100 }
     fn equal(a: Int, b: Int) -> Bool { a == b }
 
@@ -23,11 +30,14 @@ Add it to a program with `stet add PATH/TO/THIS/FOLDER me/cycle`.
       }
     }
 
-demo/main.stet measures two small random number generators, and fast-forwards the Game of Life. demo/full_period.stet measures a 32-bit generator.
+There are two longer examples in this folder. `stet run demo/main.stet` measures two small random number generators, and fast-forwards the Game of Life. demo/full_period.stet measures a 32-bit generator, which needs the speed of `stet build`.
+
+## The five calls
+The last two take counters, which follow a number that keeps growing while the rest of the state loops. They have a section of their own below.
 
 | Call | What it returns |
 |-|-|
-| `find(start, step, same)` | A `Cycle`. Its `lead_in` is the number of steps before the loop, and its `period` is the loop's length. |
+| `find(start, step, same)` | A `Cycle`, which has the `lead_in` and the `period`. |
 | `jump(start, target, step, same)` | The state after `target` steps, where `target` is an Int that's 0 or more. It never steps past `target`, so the sequence needn't loop. |
 | `jump_big(start, target, step, same)` | The same, for a `big.Nat` of any size. |
 | `find_with_counters(start, step, same, counters)` | The `lead_in` and the `period`, and `gains`, which has each counter's gain over one lap of the loop, as an i128. |
@@ -108,12 +118,19 @@ A fixed-size array is kept on the stack, even inside a record, and a call needs 
 - **Keep a larger state in a List,** or put its array in a Box. Both are on the heap, and are tested with 16,000,000 Ints. An array that's too large stops the program with "The recursion is too deep, or a memory limit left too little stack", or fails to build with `frame-too-large`.
 
 ## What's proved
-The proofs are for Int states, and for any `step`, `same` and counters that always return.
+The proofs are for Int states, and for any `step`, `same` and counters that always return. Other types of state go through the same generic code, but whether your `same` keeps to its rule is up to you, and a larger state costs more to copy.
 
-If `same` keeps to the rule above, as `==` on Ints does for every `step`:
-- From the lead-in on, every state comes back after one period. No state comes back sooner, and none before the lead-in ever does.
-- A jump lands where stepping does, in every part of the state that `same` compares, even if its known loop is wrong.
-- If the sequence loops, neither `step` nor `same` is called more often than this table says, and a `max_steps` of that many is enough.
+The proofs of `jump_big` and `jump_with_counters` rely on `big`'s own claims about its arithmetic. No proof covers running out of memory or stack.
+
+### The answers are right
+These hold if `same` keeps to its rule, as `==` on Ints does for every `step`.
+
+- From the lead-in on, every state comes back after one period.
+- No state comes back sooner than that, and none before the lead-in ever does.
+- A jump lands where stepping does, in every part of the state that `same` compares. That's so even if its known loop is wrong.
+
+### The work is bounded
+If `same` keeps to its rule and the sequence loops, neither `step` nor `same` is called more often than this table says. A `max_steps` of that many is enough.
 
 | Known loop | Most calls |
 |-|-|
@@ -121,31 +138,59 @@ If `same` keeps to the rule above, as `==` on Ints does for every `step`:
 | Right | The lead-in + period that you gave |
 | Wrong | Those two added together, or 22 × the real (lead-in + period) if that's less |
 
-If a counter keeps to its rule too:
-- A jump's reading is the one that stepping gets to, with any known loop or none.
-- If the count would outgrow an Int on the way, the reading is what it would be with room to grow, where each state gains what it did the first time round. The counter only has to keep to its rule for as many steps as the table says.
-- From the lead-in on, every lap changes the counter by its gain, for as long as it keeps to its rule.
+With a known loop, these counts of calls are only partly proved, and so are the ones under "Limits are kept". A jump calls `step` from one place in its code, and `same` from another, and the proofs count the calls made there. That it calls them from nowhere else is only tested.
 
-Whatever `same` and the counters do:
-- A call with counters gives up at just the same limits as the call without them, given the same known loop or none. Otherwise it returns the same state, or the same lead-in and period, and one reading or gain for each counter.
-- Neither `step` nor `same` is called more than `max_steps` times. A jump calls neither more than `target` times, and doesn't give up if `max_steps` is at least `target`.
+### Limits are kept
+These hold whatever `same` and the counters do.
+
+- Neither `step` nor `same` is called more than `max_steps` times.
+- A jump calls neither more than `target` times, and doesn't give up if `max_steps` is at least `target`.
 - With no `max_steps`, the limit is the largest Int, so `jump` never gives up.
-- No call panics, unless `target` or `max_steps` is negative.
 - Every call ends, but perhaps only at its limit. The largest Int takes centuries to reach, so set `max_steps` if there may be no loop.
+- No call panics, unless `target` or `max_steps` is negative.
 
-With a known loop, the limits on how often `step` and `same` are called are only partly proved. A jump calls each from one place in its code, and the proofs count the calls made there. That it calls them from nowhere else is only tested.
+### Counters are exact
+These hold if `same` and the counter both keep to their rules.
 
-Other types of state go through the same generic code, but whether your `same` keeps to the rule is up to you, and a larger state costs more to copy. The proofs of `jump_big` and `jump_with_counters` rely on `big`'s own claims about its arithmetic.
+- A jump's reading is the one that stepping gets to, with any known loop or none.
+- From the lead-in on, every lap changes the counter by its gain, for as long as it keeps to its rule.
+- If the count would outgrow an Int on the way, the reading is what it would be with room to grow, where each state gains what it did the first time round. The counter only has to keep to its rule for as many steps as the table above says.
 
-Running out of memory or stack isn't covered.
+### Counters change nothing else
+These compare a call with counters to the call without them, given the same known loop or none. They hold whatever `same` and the counters do.
+
+- The two give up at just the same limits.
+- Otherwise they return the same state, or the same lead-in and period.
+- There's one reading or gain for each counter.
 
 ## What's only tested
-- A call with counters calls `step` exactly as often as the call without them. That's tested at every limit, on small loops.
-- A call holds at most three states besides `start`, counting the one that `step` is building, or five with a known loop. That's tested with large Lists under a memory limit. The compiler also checks that `find` and `jump` allocate nothing when the states are bytes.
-- A `step` that works in place doesn't cost a copy for each call. The state is copied at most 4 times, plus once for each binary digit of lead-in + period, or four times that with a known loop. Counters add no copy.
-- The work between the calls of `step` and `same` is linear in lead-in + period, and for `jump_big` and `jump_with_counters` in the number of `target`'s digits. That's tested with loops of a million states and a `target` of 64 million bits, where quadratic work would run out of time.
+### Steps and time
 - A call gives up only if its limit is less than the steps that it takes with no limit.
-- Every call answers on the sizes that are given under "Large states".
-- In every call, states that own or borrow memory work as Ints do.
+- A call with counters calls `step` exactly as often as the call without them. That's tested at every limit, on small loops.
+- The work between the calls of `step` and `same` is linear in lead-in + period. That's tested with loops of a million states, where quadratic work would run out of time.
+- For `jump_big` and `jump_with_counters`, that work is also linear in the number of `target`'s digits. That's tested in the same way, with a `target` of 64 million bits.
 - An optimized build finds a period of 2^32, with no `max_steps`.
+
+### Memory and copies
+- A call holds at most three states besides `start`, counting the one that `step` is building. With a known loop, it holds at most five. That's tested with large Lists under a memory limit.
+- The compiler also checks that `find` and `jump` allocate nothing when the states are bytes.
+- A `step` that works in place doesn't cost a copy for each call. The state is copied at most 4 times, plus once for each binary digit of lead-in + period. With a known loop, it may be copied four times as often.
+- Counters add no copy.
+
+### Other states, and the examples
+- In every call, states that own or borrow memory work as Ints do.
+- Every call answers on the sizes that are given under "Large states".
 - The examples above print what their comments say.
+
+## Working on the package
+To check a change, run `stet prove --thorough`, and then `stet test --thorough --scripts`.
+
+| Where | What's there |
+|-|-|
+| cycle.stet | The five calls and their claims. Start here. |
+| parts/ | The code behind them. The top of route.stet shows the way that a jump takes. |
+| proofs/ | The lemmas. The top of bounds.stet shows where the 4 and the 22 come from. |
+| proved.stet | The claims about any `step` and `same`, such as how often they're called. |
+| cycle.tests | The tests, in sections by topic. |
+| test/ | Scripts for the large states, the period of 2^32 and the examples above. |
+| NOTES.md | The rules that a change has to keep. |
