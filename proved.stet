@@ -47,7 +47,10 @@ pub fn jump_big(start: Int, target: Nat, max_steps: Count, shape: Cycle) -> Int 
   claim never panics
   claim terminates
   claim calls_at_most(min(target.value(), max_steps))
-  claim if loops_lawfully(start, shape) { calls_at_most(4 * length(shape)) }
+  claim if loops_lawfully(start, shape) { calls_at_most(4 * length(shape)) } by {
+    // Without this split into near and far targets, only the longer search finds a proof.
+    cases target.value() <= Int.max_value()
+  }
 
   cycle.jump_big(start, target, Unknown.step, Unknown.same, max_steps)
 }
