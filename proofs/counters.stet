@@ -170,7 +170,6 @@ proof fn skipped_laps_add_up<T>(
   reads_as_stepped(start, landed, step, same, counter)
   if stop.period > 0 {
     laps = (target - stop.hare_at) / stop.period
-    prove target == landed + laps * stop.period
     laps_add_up(start, began, stop.period, landed, laps, step, same, counter)
   }
 }
